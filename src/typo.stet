@@ -1,0 +1,40 @@
+// The mistakes for which a typed strip is refused.
+
+pub type Mistake =
+  | tab
+  | stray_character(Char)
+  | bad_baseline
+  | bad_label
+  | no_baseline
+  | second_baseline
+  | strokes_on_both_sides
+  | stroke_off_baseline
+  | floating_stroke
+
+// Lines and columns count from 1, as in an editor.
+pub data Typo { line: Int, column: Int? = none, mistake: Mistake }
+
+pub fn Typo.message(self) -> Text {
+  place = if @column is some(column) { "line {@line}, column {column}" } else { "line {@line}" }
+  "{place}: {@mistake.message()}"
+}
+
+fn Mistake.message(self) -> Text {
+  match self {
+    :tab => "a tab has no fixed width, so use spaces"
+    :stray_character(character) =>
+      "{quoted(character)} is neither a stroke (|) nor a part of a baseline (- or +)"
+    :bad_baseline => "expected one unbroken baseline, such as ----- or 1700 ----- 1704"
+    :bad_label => "a label has to be a whole number, of a size that a year could have"
+    :no_baseline => "this row has no baseline (a blank line ends a row)"
+    :second_baseline => "this row already has a baseline (put a blank line between rows)"
+    :strokes_on_both_sides => "this baseline has strokes both above and below it"
+    :stroke_off_baseline => "this stroke is beyond the end of its baseline"
+    :floating_stroke => "this stroke doesn't reach its baseline"
+  }
+}
+
+// Anything outside ASCII may be invisible, or look just like a space, a dash or a bar.
+fn quoted(character: Char) -> Text {
+  if character is '!'..='~' { "'{character}'" } else { "U+{Int(character).hex(4).upper_ascii()}" }
+}
