@@ -10,6 +10,10 @@ pub type Mistake =
   | strokes_on_both_sides
   | stroke_off_baseline
   | floating_stroke
+  | turned_over
+  | no_first_year
+  | wrong_label(label: Int, counted: Int)
+  | no_rings
 
 // Lines and columns count from 1, as in an editor.
 pub data Typo { line: Int, column: Int? = none, mistake: Mistake }
@@ -31,6 +35,11 @@ fn Mistake.message(self) -> Text {
     :strokes_on_both_sides => "this baseline has strokes both above and below it"
     :stroke_off_baseline => "this stroke is beyond the end of its baseline"
     :floating_stroke => "this stroke doesn't reach its baseline"
+    :turned_over => "this row's strokes point the other way from those of the rows before it"
+    :no_first_year => "a master's first baseline needs its first year, as in 1700 -----"
+    :wrong_label(label, counted) =>
+      "the label says {label}, but counting the columns gives {counted}"
+    :no_rings => "there's no strip here (it needs a baseline, with one - for each ring)"
   }
 }
 

@@ -1,0 +1,92 @@
+import ./row { Direction }
+import ./typist { type_strip }
+
+type Height = Int where 0 <= it <= 4
+type Width = Int where 1 <= it <= 12
+
+fn complaint(text: Str, role: Role) -> Text {
+  _ = read(text, role) catch typo { return typo.message() }
+  "accepted"
+}
+
+test "empty columns on both sides of a wrap are rings" {
+  text = """
+    # A sample with nine rings
+     |
+    ||
+    ----
+
+    --
+
+        |
+       ---
+    """
+  expect read(text, :sample) == Strip { first_number: 1, heights: [1, 2, 0, 0, 0, 0, 0, 1, 0] }
+}
+
+test "a master is dated by its first label" {
+  text = """
+    998 ---
+         |
+
+    1001 -- 1002
+         |
+         |
+    """
+  expect read(text, :master) == Strip { first_number: 998, heights: [0, 1, 0, 2, 0] }
+}
+
+test "a strip reads the same however it's wrapped" (
+  first: Height,
+  rest: List<Height>,
+  first_number: i16,
+  direction: Direction,
+  width: Width,
+) {
+  heights = ([first] + rest).map(height => Size(height))
+  expect read(type_strip(heights, first_number, direction, width), :master)
+    == Strip { first_number, heights }
+}
+
+test "line endings, trailing blanks and comments change nothing" {
+  text = "\u{feff}\r\n |  \t\r\n  # inside a row\r\n--- \r\n \r\n\r\n|\r\n-"
+  expect read(text, :sample).heights == [0, 1, 0, 1]
+}
+
+expect read("-1 --- 1", :master).first_number == -1
+expect read("0 ---\n\n3 -", :sample).first_number == 0
+
+test "a label catches a column that was dropped or added" {
+  expect complaint("1700 ----\n\n1705 -----", :master)
+    == "line 3: the label says 1705, but counting the columns gives 1704"
+  expect complaint("1700 ------ 1704", :master)
+    == "line 1: the label says 1704, but counting the columns gives 1705"
+  expect complaint("----\n\n6 --", :sample)
+    == "line 3: the label says 6, but counting the columns gives 5"
+}
+
+test "rows can't point different ways" {
+  expect complaint("|\n--\n\n--\n\n--\n |", :sample).starts_with("line 6: this row's strokes point")
+}
+
+expect complaint("---\n\n1703 ---", :master).starts_with("line 1: a master's first baseline needs")
+expect complaint("", :sample).starts_with("line 1: there's no strip here")
+expect complaint("# only a title\n\n", :master).starts_with("line 1: there's no strip here")
+
+table Key | text: Str {
+  stroke  | "|"
+  dash    | "-"
+  plus    | "+"
+  space   | " "
+  digit   | "1"
+  newline | "\n"
+  hash    | "#"
+}
+
+test "whatever is typed, it's refused or every stroke is counted" (keys: List<Key>) {
+  text = keys.map(key => key.text).join("")
+  strip = read(text, :sample) catch _ { return }
+  strokes =
+    text.lines().filter(line => not line.trim().starts_with("#")).sum(line => line.count("|"))
+  expect strip.heights.sum() == strokes
+}
