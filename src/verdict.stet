@@ -1,0 +1,70 @@
+// Decides whether the best candidate can be given as a date, and which others are worth a look.
+import ./search { Candidate }
+
+// About five matched marks of average strength, with nothing against them.
+pub const min_score = 150
+
+// The best candidate has to lead every other by this much. It's well below the cost of an edit, or
+// any date would tie with itself plus a needless edit near one end.
+pub const min_lead = 20
+
+// A candidate at another place on the master is a near tie if it has this share of the best score.
+// Chance matches score more on longer and busier strips, so a fixed lead wouldn't be enough.
+const rival_percent = 60
+
+pub type Doubt = short_overlap | weak_match | near_tie
+
+// Returns the reasons to leave the sample undated. If there are none, `ranked[0]` is its date.
+pub fn doubts(ranked: [Candidate], min_overlap: Int) -> List<Doubt> {
+  require not ranked.is_empty()
+
+  claim result.has(:short_overlap) == (ranked[0].overlap < min_overlap)
+  claim result.has(:weak_match) == (ranked[0].score < 150)
+  claim result.has(:near_tie) == any at in 1..ranked.size { is_near_tie(ranked[0], ranked[at]) }
+
+  // Whatever order they came in, nobody gets a date while another one fits about as well or better.
+  claim if result.is_empty() {
+    every at in 1..ranked.size { ranked[at].score + 20 <= ranked[0].score }
+  }
+
+  best = ranked[0]
+  var found = List<Doubt>()
+  if best.overlap < min_overlap { found.push(:short_overlap) }
+  if best.score < min_score { found.push(:weak_match) }
+  if ranked[1..].any(other => is_near_tie(best, other)) { found.push(:near_tie) }
+  found
+}
+
+pub fn is_near_tie(best: Candidate, other: Candidate) -> Bool {
+  claim if best.score - other.score < 20 { result }
+  claim if best.score - other.score >= 20 {
+    result == (not is_variation(best, other) and 5 * other.score >= 3 * best.score)
+  }
+
+  is_too_close(best, other)
+    or (not is_variation(best, other) and 100 * other.score >= rival_percent * best.score)
+}
+
+fn is_too_close(best: Candidate, other: Candidate) -> Bool { best.score - other.score < min_lead }
+
+// Whether two candidates start so near each other that their edits could bring them into step. They
+// may then owe their scores to the same marks, which doesn't make them rivals.
+fn is_variation(a: Candidate, b: Candidate) -> Bool {
+  edits = a.placement.edits.size + b.placement.edits.size
+  (a.placement.first_year - b.placement.first_year).abs() <= edits
+}
+
+// Picks up to `size` candidates in order. Every good match has a crowd of variations with needless
+// edits, which would fill the list, so those are left out unless they're near ties with the best.
+pub fn shortlist(ranked: [Candidate], size: Size) -> List<Candidate> {
+  var listed = List<Candidate>()
+  for candidate in ranked {
+    if listed.size == size { break }
+    if is_too_close(ranked[0], candidate)
+        or not listed.any(better => is_variation(better, candidate)) {
+      listed.push(candidate)
+    }
+  }
+
+  listed
+}

@@ -1,0 +1,68 @@
+import ./placement { Edit, Placement }
+
+fn at_year(first_year: Int, score: Int, edits: Int = 0, overlap: Int = 50) -> Candidate {
+  placement = Placement {
+    first_year,
+    edits: List.filled_by(edits, at => Edit { year: first_year + 1 + at, kind: :missing }),
+  }
+
+  Candidate { placement, last_year: first_year + 49 + edits, overlap, score }
+}
+
+test "the overlap may be just long enough" {
+  expect doubts([at_year(1700, 500, overlap: 30)], 30).is_empty()
+  expect doubts([at_year(1700, 500, overlap: 29)], 30) == [:short_overlap]
+}
+
+test "the score may be just high enough" {
+  expect doubts([at_year(1700, 150)], 30).is_empty()
+  expect doubts([at_year(1700, 149)], 30) == [:weak_match]
+}
+
+test "a rival at another place has to stay under 60% of the best score" {
+  expect doubts([at_year(1700, 500), at_year(1800, 299)], 30).is_empty()
+  expect doubts([at_year(1700, 500), at_year(1800, 300)], 30) == [:near_tie]
+  expect doubts([at_year(1700, 500), at_year(1701, 300)], 30) == [:near_tie]
+  expect doubts([at_year(1700, 500), at_year(1698, 300, edits: 1)], 30) == [:near_tie]
+}
+
+test "a variation has to stay 20 points behind" {
+  first_year = each(1699, 1700, 1701)
+  expect doubts([at_year(1700, 500), at_year(first_year, 480, edits: 1)], 30).is_empty()
+  expect doubts([at_year(1700, 500), at_year(first_year, 481, edits: 1)], 30) == [:near_tie]
+  expect doubts([at_year(first_year, 500, edits: 1), at_year(1700, 480)], 30).is_empty()
+}
+
+test "every doubt is given" {
+  expect doubts([at_year(1700, 0, overlap: 1), at_year(1800, 0)], 30)
+    == [:short_overlap, :weak_match, :near_tie]
+}
+
+test "the shortlist leaves out variations, unless they're near ties" {
+  ranked = [
+    at_year(1700, 500),
+    at_year(1700, 490, edits: 1),
+    at_year(1699, 440, edits: 1),
+    at_year(1800, 200),
+    at_year(1801, 190, edits: 1),
+    at_year(1750, 100),
+  ]
+  expect shortlist(ranked, 9).map(candidate => candidate.score) == [500, 490, 200, 100]
+  expect shortlist(ranked, 3).map(candidate => candidate.score) == [500, 490, 200]
+}
+
+type Near = Int where 0 <= it <= 6
+type Few = Int where 0 <= it <= 2
+
+test "a near tie is always second on the shortlist" (
+  first: (Near, i8, Few),
+  rest: List<(Near, i8, Few)>,
+) {
+  ranked = ([first] + rest)
+    .map(((year, score, edits)) => at_year(year, Int(score) + 100, edits))
+    .sorted_by(candidate => -candidate.score)
+  listed = shortlist(ranked, 2)
+  expect listed[0] == ranked[0]
+  expect doubts(ranked, 30).has(:near_tie)
+    == (listed.size == 2 and is_near_tie(listed[0], listed[1]))
+}
