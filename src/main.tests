@@ -1,0 +1,70 @@
+// These tests run the real main on a simulated machine.
+import server/scenarios { CommandResult, run_command }
+
+const master: [u8] = embed "../examples/master.txt"
+const beam: [u8] = embed "../examples/beam.txt"
+const splinter: [u8] = embed "../examples/splinter.txt"
+
+fn with_examples(scene: fn()) {
+  files = [("master", master), ("beam", beam), ("splinter", splinter)]
+  scenarios.run(main, autostart: false, files: files, scene)
+}
+
+fn refusal(message: Str) -> CommandResult {
+  CommandResult { exit_code: 2, stderr: "crossdate: {message}\n" }
+}
+
+test "the beam is dated, with its missing ring" with scenarios {
+  with_examples(() => {
+    run = run_command("beam master")
+    expect run.exit_code == 0 and run.stderr == ""
+    expect run.stdout.lines()[..6] == [
+      "Dated: 1742 to 1821, supposing 1779 missing.",
+      "",
+      "Rank  First  Last  Score  Overlap  Supposing",
+      "   1   1742  1821    225       79  1779 missing",
+      "   2   1800  1878     82       50  -",
+      "   3   1849  1927     21        1  -",
+    ]
+    expect run_command("- master", input: beam) == run
+    expect run_command("beam -", input: master) == run
+  })
+}
+
+test "the beam can't be dated without supposing a missing ring" with scenarios {
+  with_examples(() => {
+    run = run_command("beam master --edits 0")
+    expect run.exit_code == 1 and run.stdout.starts_with("Undated.\n")
+  })
+}
+
+test "the splinter is too short, unless the user says otherwise" with scenarios {
+  with_examples(() => {
+    run = run_command("splinter master")
+    expect run.exit_code == 1
+    expect run.stdout.starts_with(
+      "Undated.\nShort overlap: the best candidate compares 24 years, and a date needs 30.\n\nRank"
+    )
+    expect run_command("splinter master --min-overlap 24").stdout
+      .starts_with("Dated: 1717 to 1740.")
+  })
+}
+
+test "bad input is refused, and nothing is printed" with scenarios {
+  with_examples(() => {
+    expect run_command("lost master") == refusal("lost: no such file or folder")
+    expect run_command("- -") == refusal("only one of the strips can come from standard input")
+    expect run_command("- master", input: "|\n -")
+      == refusal("standard input: line 1, column 1: this stroke is beyond the end of its baseline")
+    expect run_command("beam -", input: "---") == refusal(
+      "standard input: line 1: a master's first baseline needs its first year, as in 1700 -----"
+    )
+    expect run_command("beam master --top 0") == refusal("--top: has to be at least 1 (see --help)")
+  })
+}
+
+test "a comment needn't be UTF-8" with scenarios {
+  with_examples(() => {
+    expect run_command("- master", input: concat(["# G", [0xf6], "ttingen\n", beam])).exit_code == 0
+  })
+}

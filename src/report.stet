@@ -1,0 +1,98 @@
+// Dates a sample, and words the answer.
+import unicode
+import ./placement { Edit, Pair }
+import ./search { Candidate }
+import ./strip { Strip }
+import ./verdict { Doubt }
+
+pub type Count = Int where it >= 1, "has to be at least 1"
+
+pub data Settings { max_edits: search.EditLimit, min_overlap: Count, top: Count }
+
+pub data Report { is_dated: Bool, text: Text }
+
+pub fn crossdate(sample: Strip, master: Strip, settings: Settings) -> Report {
+  pair = Pair(sample, master)
+  ranked = search.rank(pair, settings.max_edits)
+  doubts = verdict.doubts(ranked, settings.min_overlap)
+
+  // A near tie is always shown. The one extra candidate tells whether the list cuts others off.
+  room = min(if doubts.has(:near_tie) { max(settings.top, 2) } else { settings.top }, ranked.size)
+  shortlist = verdict.shortlist(ranked, room + 1)
+  listed = shortlist.first_items(room)
+
+  var text = if doubts.is_empty() {
+    dated(pair, listed[0], settings)
+  } else {
+    undated(doubts, listed, settings)
+  }
+
+  text.add("\n{ranking(listed)}")
+  if shortlist.get(room) is some(next) and verdict.is_near_tie(listed[0], next) {
+    text.add("There are more near ties than these. Raise --top to list them.\n")
+  }
+
+  Report { is_dated: doubts.is_empty(), text }
+}
+
+fn dated(pair: Pair, best: Candidate, settings: Settings) -> Text {
+  edits = best.placement.edits
+  var text = "Dated: {dates(best)}"
+  if not edits.is_empty() { text.add(", supposing {edit_list(edits)}") }
+  text.add(".\n")
+
+  (first, last) = pair.shared_years(best.placement)
+  if first > best.placement.first_year { text.add(only_counted("before {first}")) }
+  if last < best.last_year { text.add(only_counted("after {last}")) }
+  if not edits.is_empty() and edits.size == settings.max_edits {
+    text.add("No more missing or doubled rings were looked for. Raise --edits to check for them.\n")
+  }
+
+  text
+}
+
+fn only_counted(years: Str) -> Text {
+  "The rings {years} lie outside the master, so they're only counted.\n"
+}
+
+fn undated(doubts: [Doubt], listed: [Candidate], settings: Settings) -> Text {
+  best = listed[0]
+  var text = "Undated.\n"
+  for doubt in doubts {
+    text.add(match doubt {
+      :short_overlap => "Short overlap: the best candidate compares {best.overlap.with_noun("year")}, and a date needs {settings.min_overlap}.\n"
+      :weak_match => "Weak match: the best candidate scores {best.score}, and a date needs {verdict.min_score}.\n"
+      :near_tie => "Near tie: the best two candidates score {best.score} and {listed[1].score}.\n"
+    })
+  }
+
+  text
+}
+
+fn ranking(listed: [Candidate]) -> Text {
+  var rows: List<List<Text>> = [["Rank", "First", "Last", "Score", "Overlap", "Supposing"]]
+  for at, candidate in listed {
+    numbers = [
+      at + 1,
+      candidate.placement.first_year,
+      candidate.last_year,
+      candidate.score,
+      candidate.overlap,
+    ]
+    var cells = numbers.map(number => "{number}")
+    cells.push(
+      if candidate.placement.edits.is_empty() { "-" } else { edit_list(candidate.placement.edits) }
+    )
+    rows.push(cells)
+  }
+
+  unicode.format_table(rows, [:right, :right, :right, :right, :right])
+}
+
+fn dates(candidate: Candidate) -> Text {
+  "{candidate.placement.first_year} to {candidate.last_year}"
+}
+
+fn edit_list(edits: [Edit]) -> Text {
+  edits.map(change => "{change.year} {change.kind.name}").join(", ")
+}

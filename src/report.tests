@@ -1,0 +1,62 @@
+// Forty rings, which don't resemble themselves at any other offset.
+const pattern: List<Size> = [
+  2, 0, 0, 3, 1, 0, 0, 0, 0, 2, 0, 3, 0, 0, 0, 0, 0, 0, 3, 0,
+  0, 0, 1, 2, 0, 0, 0, 3, 0, 0, 0, 0, 0, 2, 0, 1, 0, 0, 0, 3,
+]
+
+const usual = Settings { max_edits: 2, min_overlap: 30, top: 3 }
+
+fn answer(sample: List<Size>, master: List<Size>, settings: Settings = usual) -> Report {
+  crossdate(
+    Strip { first_number: 1, heights: sample },
+    Strip { first_number: 1700, heights: master },
+    settings,
+  )
+}
+
+test "a pattern that the master has twice is undated, and both places are listed" {
+  report = answer(pattern, pattern + pattern, Settings { ..usual, top: 1 })
+  expect not report.is_dated
+  expect report.text.lines()[..6] == [
+    "Undated.",
+    "Near tie: the best two candidates score 375 and 375.",
+    "",
+    "Rank  First  Last  Score  Overlap  Supposing",
+    "   1   1700  1739    375       40  -",
+    "   2   1740  1779    375       40  -",
+  ]
+  expect not report.text.contains("more near ties")
+}
+
+test "near ties that don't fit in the list are mentioned" {
+  thrice = pattern + pattern + pattern
+  expect answer(pattern, thrice, Settings { ..usual, top: 2 }).text.contains("more near ties")
+  expect not answer(pattern, thrice).text.contains("more near ties")
+}
+
+test "strips with no marks are undated" {
+  blank = List.filled(40, Size(0))
+  expect not answer(blank, pattern).is_dated
+  expect not answer(pattern, blank).is_dated
+  expect answer(blank, blank).text.contains("Weak match: the best candidate scores 0")
+}
+
+test "one ring against one year has one candidate" {
+  report = answer([1], [1], Settings { ..usual, top: Int.max_value() })
+  expect not report.is_dated and report.text.contains("   1   1700  1700     30        1  -\n")
+}
+
+test "rings that the master doesn't cover are pointed out" {
+  expect answer([0, 0] + pattern + [0], pattern).text.lines()[..3] == [
+    "Dated: 1698 to 1740.",
+    "The rings before 1700 lie outside the master, so they're only counted.",
+    "The rings after 1739 lie outside the master, so they're only counted.",
+  ]
+}
+
+test "a date that needs every edit allowed says so" {
+  sample = pattern[..18] + pattern[19..]
+  expect answer(sample, pattern, Settings { ..usual, max_edits: 1 }).text.contains("Raise --edits")
+  expect answer(sample, pattern).text
+    .starts_with("Dated: 1700 to 1739, supposing 1718 missing.\n\n")
+}
