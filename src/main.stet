@@ -15,6 +15,7 @@ data Options {
   edits: EditLimit = 2,     // the most missing or doubled rings to suppose
   min_overlap: Count = 30,  // the fewest compared years that can give a date
   top: Count = 3,           // how many candidates to list
+  width: Count = 60,        // how many columns to draw in a row
 }
 
 Options is cli.Cli { sample as "SAMPLE", master as "MASTER" }
@@ -56,6 +57,7 @@ fn main() -> u8 {
     max_edits: options.edits,
     min_overlap: options.min_overlap,
     top: options.top,
+    width: options.width,
   }
 
   answer = report.crossdate(sample, master, settings)

@@ -1,5 +1,6 @@
 // Dates a sample, and words the answer.
 import unicode
+import ./drawing
 import ./placement { Edit, Pair }
 import ./search { Candidate }
 import ./strip { Strip }
@@ -7,7 +8,7 @@ import ./verdict { Doubt }
 
 pub type Count = Int where it >= 1, "has to be at least 1"
 
-pub data Settings { max_edits: search.EditLimit, min_overlap: Count, top: Count }
+pub data Settings { max_edits: search.EditLimit, min_overlap: Count, top: Count, width: Count }
 
 pub data Report { is_dated: Bool, text: Text }
 
@@ -30,6 +31,12 @@ pub fn crossdate(sample: Strip, master: Strip, settings: Settings) -> Report {
   text.add("\n{ranking(listed)}")
   if shortlist.get(room) is some(next) and verdict.is_near_tie(listed[0], next) {
     text.add("There are more near ties than these. Raise --top to list them.\n")
+  }
+
+  text.add("\n{drawing.legend}\n")
+  for at, candidate in listed {
+    text.add("\nCandidate {at + 1}: {dates(candidate)}\n\n")
+    text.add(drawing.draw(sample, master, candidate.placement, settings.width))
   }
 
   Report { is_dated: doubts.is_empty(), text }

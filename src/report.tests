@@ -4,7 +4,7 @@ const pattern: List<Size> = [
   0, 0, 1, 2, 0, 0, 0, 3, 0, 0, 0, 0, 0, 2, 0, 1, 0, 0, 0, 3,
 ]
 
-const usual = Settings { max_edits: 2, min_overlap: 30, top: 3 }
+const usual = Settings { max_edits: 2, min_overlap: 30, top: 3, width: 60 }
 
 fn answer(sample: List<Size>, master: List<Size>, settings: Settings = usual) -> Report {
   crossdate(
