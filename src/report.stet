@@ -1,7 +1,8 @@
 // Dates a sample, and words the answer.
 import unicode
 import ./drawing
-import ./placement { Edit, Pair }
+import ./leeway
+import ./placement { Edit, Pair, Placement }
 import ./search { Candidate }
 import ./strip { Strip }
 import ./verdict { Doubt }
@@ -35,7 +36,8 @@ pub fn crossdate(sample: Strip, master: Strip, settings: Settings) -> Report {
 
   text.add("\n{drawing.legend}\n")
   for at, candidate in listed {
-    text.add("\nCandidate {at + 1}: {dates(candidate)}\n\n")
+    text.add("\nCandidate {at + 1}: {dates(candidate)}\n")
+    text.add("{edit_details(pair, candidate.placement, sample.first_number)}\n")
     text.add(drawing.draw(sample, master, candidate.placement, settings.width))
   }
 
@@ -102,4 +104,23 @@ fn dates(candidate: Candidate) -> Text {
 
 fn edit_list(edits: [Edit]) -> Text {
   edits.map(change => "{change.year} {change.kind.name}").join(", ")
+}
+
+// Says where in the wood to look for each missing or doubled ring.
+fn edit_details(pair: Pair, placement: Placement, first_ring_number: Int) -> Text {
+  slots = placement.slots(pair.sample.size)
+  var text = ""
+  for index, change in placement.edits {
+    ring = first_ring_number + slots[change.year - placement.first_year].first_ring
+    text.add(match change.kind {
+      :missing => "Missing ring: {change.year} falls between rings {ring - 1} and {ring}"
+      :doubled => "Doubled ring: {change.year} is both rings {ring} and {ring + 1}"
+    })
+
+    (earliest, latest) = leeway.years_for_edit(pair, placement, index)
+    if earliest < latest { text.add(" (the year could be from {earliest} to {latest})") }
+    text.add(".\n")
+  }
+
+  text
 }

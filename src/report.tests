@@ -60,3 +60,33 @@ test "a date that needs every edit allowed says so" {
   expect answer(sample, pattern).text
     .starts_with("Dated: 1700 to 1739, supposing 1718 missing.\n\n")
 }
+
+test "each edit is located by its year and its ring numbers" {
+  master = pattern + pattern.reversed()
+  sample = master[..18] + master[19..55] + [1, 1] + master[56..]
+  report = answer(sample, master)
+  expect report.text.starts_with("Dated: 1700 to 1779, supposing 1718 missing, 1755 doubled.\n")
+  expect report.text.contains("""
+    Candidate 1: 1700 to 1779
+    Missing ring: 1718 falls between rings 18 and 19 (the year could be from 1712 to 1721).
+    Doubled ring: 1755 is both rings 55 and 56 (the year could be from 1753 to 1755).
+    """)
+}
+
+type Height = Int where 0 <= it <= 3
+type Heights = List<Height> where 1 <= it.size <= 20
+
+test "every edit in the ranking is also described and drawn" (sample: Heights, master: Heights) {
+  report = answer(sample.map(height => Size(height)), master.map(height => Size(height)), Settings {
+    ..usual,
+    top: 50,
+    min_overlap: 1,
+  })
+
+  (ranking, some(drawings)) = report.text.cut_text(drawing.legend) else panic("no legend")
+  rows = ranking.cut_text("Supposing").1 else panic("no ranking")
+  missing = drawings.count("Missing ring")
+  doubled = drawings.count("Doubled ring")
+  expect rows.count(" missing") == missing and rows.count(" doubled") == doubled
+  expect drawings.count("M") == 2 * missing and drawings.count("D") == 3 * doubled
+}
