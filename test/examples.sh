@@ -1,0 +1,55 @@
+#!/bin/sh
+# Runs the built program, $PROGRAM, on the examples, and checks its output and exit codes.
+set -eu
+examples=$(dirname "$0")/../examples
+
+# Runs the program, saves what it prints in the files out and err, and checks its exit code.
+run() {
+  wanted=$1
+  shift
+  code=0
+  "$PROGRAM" "$@" > out 2> err || code=$?
+  [ "$code" = "$wanted" ] || { echo "$*: exit code $code, not $wanted: $(cat err)"; exit 1; }
+}
+
+run 0 "$examples/beam.txt" "$examples/master.txt" --top 1
+diff - out <<'END'
+Dated: 1742 to 1821, supposing 1779 missing.
+
+Rank  First  Last  Score  Overlap  Supposing
+   1   1742  1821    225       79  1779 missing
+
+The sample is above, with its ring numbers, and the master is below, with its years.
+M missing ring   DD doubled ring   = the same year again   . outside the master
+
+Candidate 1: 1742 to 1821
+Missing ring: 1779 falls between rings 37 and 38.
+
+                                        |      |       |
+                                |       |      | |     |
+     |    |    |      |     |   |       |      | ||  | |      |
+   1 ---------+---------+---------+-------M--+---------+--------- 59
+1742 --------+---------+---------+---------+---------+---------+- 1801
+     ||        |       |        |       | |    | ||    |      |
+                       |        |       | |    | ||    |
+                                        | |    |       |
+                                          |    |       |
+
+                    |
+  60 +---------+--------- 79
+1802 --------+---------+- 1821
+                    |
+                    |
+END
+
+run 1 - "$examples/master.txt" < "$examples/splinter.txt"
+grep -q '^Short overlap' out
+
+run 2 lost.txt "$examples/master.txt"
+grep -q 'lost.txt: no such file' err
+
+if [ -w /dev/full ]; then
+  code=0
+  "$PROGRAM" "$examples/beam.txt" "$examples/master.txt" > /dev/full 2> err || code=$?
+  [ "$code" = 3 ] || { echo "lost output: exit code $code, not 3"; exit 1; }
+fi
