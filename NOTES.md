@@ -7,6 +7,8 @@
   README.md were chosen on simulated trees, and should be tried on real plots.
 - **Is a poor match dated if it has a long overlap and no rival?** The spec doesn't say. It's
   reported as undated, since some place scores best even for wood that isn't in the master.
+- **How many rings may be missing or doubled?** The spec speaks of one. Up to two are supposed
+  unless the user asks for more, and a sample that seems to need more is undated.
 
 ## Rules that must always hold
 1. An empty column counts as a ring, even at the start or the end of a row.

@@ -58,12 +58,13 @@ fn date_forest(tree: Tree) -> Tally {
     start = rng.below(master_years - sample_years)
     widths = grow(tree, climate[start..start + sample_years], edit rng)
 
-    ranked = search.rank(Pair(plot(widths, 4, 1), plot(climate, 5, 0)), 2)
+    pair = Pair(plot(widths, 4, 1), plot(climate, 5, 0))
+    ranked = search.rank(pair, 2)
     error = max(
       (ranked[0].placement.first_year - start).abs(),
       (ranked[0].last_year - (start + sample_years - 1)).abs(),
     )
-    if not verdict.doubts(ranked, 30).is_empty() {
+    if not verdict.doubts(ranked, 30, search.best_past_limit(pair, ranked[0], 2)).is_empty() {
       tally.undated += 1
     } else if tree == :from_elsewhere or error > 1 {
       tally.wrong += 1

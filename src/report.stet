@@ -16,7 +16,8 @@ pub data Report { is_dated: Bool, text: Text }
 pub fn crossdate(sample: Strip, master: Strip, settings: Settings) -> Report {
   pair = Pair(sample, master)
   ranked = search.rank(pair, settings.max_edits)
-  doubts = verdict.doubts(ranked, settings.min_overlap)
+  past_limit = search.best_past_limit(pair, ranked[0], settings.max_edits)
+  doubts = verdict.doubts(ranked, settings.min_overlap, past_limit)
 
   // A near tie is always shown. The one extra candidate tells whether the list cuts others off.
   room = min(if doubts.has(:near_tie) { max(settings.top, 2) } else { settings.top }, ranked.size)
@@ -24,9 +25,9 @@ pub fn crossdate(sample: Strip, master: Strip, settings: Settings) -> Report {
   listed = shortlist.first_items(room)
 
   var text = if doubts.is_empty() {
-    dated(pair, listed[0], settings)
+    dated(pair, listed[0])
   } else {
-    undated(doubts, listed, settings)
+    undated(doubts, listed, past_limit, settings)
   }
 
   text.add("\n{ranking(listed)}")
@@ -44,7 +45,7 @@ pub fn crossdate(sample: Strip, master: Strip, settings: Settings) -> Report {
   Report { is_dated: doubts.is_empty(), text }
 }
 
-fn dated(pair: Pair, best: Candidate, settings: Settings) -> Text {
+fn dated(pair: Pair, best: Candidate) -> Text {
   edits = best.placement.edits
   var text = "Dated: {dates(best)}"
   if not edits.is_empty() { text.add(", supposing {edit_list(edits)}") }
@@ -53,10 +54,6 @@ fn dated(pair: Pair, best: Candidate, settings: Settings) -> Text {
   (first, last) = pair.shared_years(best.placement)
   if first > best.placement.first_year { text.add(only_counted("before {first}")) }
   if last < best.last_year { text.add(only_counted("after {last}")) }
-  if not edits.is_empty() and edits.size == settings.max_edits {
-    text.add("No more missing or doubled rings were looked for. Raise --edits to check for them.\n")
-  }
-
   text
 }
 
@@ -64,14 +61,29 @@ fn only_counted(years: Str) -> Text {
   "The rings {years} lie outside the master, so they're only counted.\n"
 }
 
-fn undated(doubts: [Doubt], listed: [Candidate], settings: Settings) -> Text {
+fn undated(
+  doubts: [Doubt],
+  listed: [Candidate],
+  past_limit: Candidate?,
+  settings: Settings,
+) -> Text {
   best = listed[0]
   var text = "Undated.\n"
   for doubt in doubts {
     text.add(match doubt {
-      :short_overlap => "Short overlap: the best candidate compares {best.overlap.with_noun("year")}, and a date needs {settings.min_overlap}.\n"
-      :weak_match => "Weak match: the best candidate scores {best.score}, and a date needs {verdict.min_score}.\n"
+      :short_overlap => {
+        years = best.overlap.with_noun("year")
+        "Short overlap: the best candidate compares {years}, and a date needs {settings.min_overlap}.\n"
+      }
+      :weak_match => {
+        "Weak match: the best candidate scores {best.score}, and a date needs {verdict.min_score}.\n"
+      }
       :near_tie => "Near tie: the best two candidates score {best.score} and {listed[1].score}.\n"
+      :too_few_edits => {
+        other = past_limit else panic("this doubt comes from a candidate past the limit")
+        rings = other.placement.edits.size.with_noun("missing or doubled ring")
+        "Too few edits: with {rings}, {dates(other)} would score {other.score}. Raise --edits.\n"
+      }
     })
   }
 

@@ -1,3 +1,5 @@
+import random
+
 // Forty rings, which don't resemble themselves at any other offset.
 const pattern: List<Size> = [
   2, 0, 0, 3, 1, 0, 0, 0, 0, 2, 0, 3, 0, 0, 0, 0, 0, 0, 3, 0,
@@ -54,11 +56,22 @@ test "rings that the master doesn't cover are pointed out" {
   ]
 }
 
-test "a date that needs every edit allowed says so" {
-  sample = pattern[..18] + pattern[19..]
-  expect answer(sample, pattern, Settings { ..usual, max_edits: 1 }).text.contains("Raise --edits")
-  expect answer(sample, pattern).text
-    .starts_with("Dated: 1700 to 1739, supposing 1718 missing.\n\n")
+test "a date may use every edit that's allowed" {
+  report = answer(pattern[..18] + pattern[19..], pattern, Settings { ..usual, max_edits: 1 })
+  expect report.text.starts_with("Dated: 1700 to 1739, supposing 1718 missing.\n\n")
+}
+
+test "a sample that needs more edits than are allowed is undated, and not a year out" {
+  var rng = random.new(1), master = List<Size>()
+  for _ in 0..146 { master.push(pattern[rng.below(pattern.size)]) }
+  sample = master[..27] + master[28..61] + master[62..114] + master[115..]
+  report = answer(sample, master)
+  expect not report.is_dated
+  expect report.text.starts_with(
+    "Undated.\nToo few edits: with 3 missing or doubled rings, 1700 to 1845 would"
+  )
+  expect answer(sample, master, Settings { ..usual, max_edits: 3 }).text
+    .starts_with("Dated: 1700 to 1845,")
 }
 
 test "each edit is located by its year and its ring numbers" {

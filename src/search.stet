@@ -5,6 +5,9 @@ import ./score
 // The work grows with the square of this number.
 pub type EditLimit = Int where 0 <= it <= 20
 
+// How many edits past the limit `best_past_limit` looks.
+const spare_edits = 3
+
 pub data Candidate { placement: Placement, last_year: Int, overlap: Int, score: Int }
 
 // The best way found so far to reach a year with so many missing rings and so many doubled ones.
@@ -26,6 +29,19 @@ pub fn rank(pair: Pair, max_edits: EditLimit) -> List<Candidate> {
   candidates
 }
 
+// A sample that needs more edits than the limit still has a clear best candidate, whose dates are a
+// year or two out. This looks around that candidate for the best one that the limit has ruled out.
+pub fn best_past_limit(pair: Pair, best: Candidate, max_edits: EditLimit) -> Candidate? {
+  reach = 2 * max_edits + spare_edits
+  var candidates = List<Candidate>()
+  for first_year in best.placement.first_year - reach..=best.placement.first_year + reach {
+    candidates.append(starting_in(first_year, pair, max_edits + spare_edits))
+  }
+
+  candidates.retain(candidate => candidate.placement.edits.size > max_edits)
+  candidates.min_by(candidate => candidate.rank_key())
+}
+
 // Of two equal scores, the one that supposes less comes first, and then the one that compares more.
 fn Candidate.rank_key(self) -> (Int, Int, Int, Int, Int) {
   (-@score, @placement.edits.size, -@overlap, @placement.first_year, @last_year)
@@ -40,7 +56,7 @@ fn best_for_each_last_year(take candidates: List<Candidate>) -> List<Candidate> 
 
 // Walks through the overlap a year at a time. Attempts with the same numbers of missing and doubled
 // rings have come to the same ring, so only the best of them is kept.
-fn starting_in(first_year: Int, pair: Pair, max_edits: EditLimit) -> List<Candidate> {
+fn starting_in(first_year: Int, pair: Pair, max_edits: Size) -> List<Candidate> {
   var attempts = List.filled(max_edits + 1, List<Attempt?>.filled(max_edits + 1, none))
   attempts[0][0] = Attempt { score: 0, edits: [] }
   var finished = List<Candidate>()

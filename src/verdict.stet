@@ -12,15 +12,18 @@ pub const min_lead = 20
 // Chance matches score more on longer and busier strips, so a fixed lead wouldn't be enough.
 const rival_percent = 60
 
-pub type Doubt = short_overlap | weak_match | near_tie
+pub type Doubt = short_overlap | weak_match | near_tie | too_few_edits
 
 // Returns the reasons to leave the sample undated. If there are none, `ranked[0]` is its date.
-pub fn doubts(ranked: [Candidate], min_overlap: Int) -> List<Doubt> {
+// `past_limit` is the best candidate that has more edits than the user allowed.
+pub fn doubts(ranked: [Candidate], min_overlap: Int, past_limit: Candidate?) -> List<Doubt> {
   require not ranked.is_empty()
 
   claim result.has(:short_overlap) == (ranked[0].overlap < min_overlap)
   claim result.has(:weak_match) == (ranked[0].score < 150)
   claim result.has(:near_tie) == any at in 1..ranked.size { is_near_tie(ranked[0], ranked[at]) }
+  claim result.has(:too_few_edits)
+    == (past_limit is some(other) and other.score + 20 > ranked[0].score)
 
   // Whatever order they came in, nobody gets a date while another one fits about as well or better.
   claim if result.is_empty() {
@@ -32,6 +35,7 @@ pub fn doubts(ranked: [Candidate], min_overlap: Int) -> List<Doubt> {
   if best.overlap < min_overlap { found.push(:short_overlap) }
   if best.score < min_score { found.push(:weak_match) }
   if ranked[1..].any(other => is_near_tie(best, other)) { found.push(:near_tie) }
+  if past_limit is some(other) and is_too_close(best, other) { found.push(:too_few_edits) }
   found
 }
 
