@@ -17,3 +17,21 @@
 4. Every overlap is tried, and the one that fits best is ranked first.
 5. Strong marks count for more than weak ones, and a missing or doubled ring always has a cost.
 6. I'm never given a date that rests on a short overlap or a near tie. I get the candidates instead.
+
+## Other rules
+- Years are astronomical: there's a year 0, which is 1 BC. A label has to fit in 32 bits.
+- A sample's rings are numbered from 1, unless its first baseline starts with another number.
+- Either strip's strokes may stand or hang, but all the rows of one strip go the same way.
+- A strip that could be misread is refused, with its line number, and is never guessed at.
+- A missing or doubled ring is only supposed strictly inside the overlap, and one to a year. Rings
+  outside the master are dated by counting, and a dated verdict says so.
+- There's one candidate for each pair of first and last years: the best way to get those dates.
+- Equal scores are ranked by fewer edits, then the longer overlap, then the earlier dates.
+- Two candidates are at the same place on the master if their first years differ by no more than the
+  number of edits that they have between them. One that's at the same place as a better one in the
+  list is left out, unless it's within 20 points of the best.
+- "Within 20 points" means fewer than 20 behind.
+- A near tie lists at least two candidates, even with `--top 1`, and says if there are more.
+- "Too few edits" looks up to three edits past the limit, and only around the best candidate.
+- If an edit can move to another year for a loss of fewer than 20 points, the earliest and latest
+  such years are shown. That doesn't make the sample undated, since its first and last years stand.
