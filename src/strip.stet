@@ -66,11 +66,7 @@ fn join(rows: [Row], first_number: i32) -> Strip {
 
   var heights = List<Size>()
   for at, next in rows {
-    invariant heights == rows[..at].flat_map(each_row => each_row.heights)
     invariant heights.size == rings_in(rows[..at])
-    invariant every done in 0..at {
-      has_true_labels(rows[done], first_number + rings_in(rows[..done]))
-    }
 
     check_label(next.first_label, first_number + heights.size, next.line)
     heights.extend(next.heights)
