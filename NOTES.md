@@ -1,6 +1,10 @@
 # Notes
 
 ## Open questions about the spec
+- **Should a date warn that its ends are less sure than its middle?** A missing or doubled ring
+  within 10 years of an end seldom earns its penalty back, so about half of such samples are "Dated"
+  with that end a year off (see the table in README.md). The owner asked to leave the scoring as it
+  is, and the output gives no warning.
 - **What do typed strips look like?** The spec gives no format. README.md describes the one that was
   chosen, in which a baseline has one character for each ring.
 - **How short is a short overlap, and how near is a near tie?** The spec gives no numbers. Those in

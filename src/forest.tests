@@ -10,7 +10,10 @@ const trees = 200
 const master_years = 400
 const sample_years = 100
 
-type Tree = whole | lacks_a_ring | doubles_a_ring | from_elsewhere
+// Where in a tree its missing or doubled ring may be.
+type Part = middle_half | anywhere | near_an_end
+
+type Tree = whole | lacks_a_ring(Part) | doubles_a_ring(Part) | from_elsewhere
 
 data Tally { right: Int = 0, undated: Int = 0, a_year_off: Int = 0, wrong: Int = 0 }
 
@@ -30,6 +33,16 @@ fn plot(widths: [F64], tallest: Int, first_number: Int) -> Strip {
   Strip { first_number, heights }
 }
 
+// Counts from 0. A tree that lacked its very first or last ring would just be a shorter one.
+fn Part.years(self) -> List<Int> {
+  inner = List.filled_by(sample_years - 2, at => at + 1)
+  inner.filter(year => match self {
+    :middle_half => 25 <= year < 75
+    :anywhere => true
+    :near_an_end => year < 10 or year >= 90
+  })
+}
+
 // A tree's ring widths have a correlation of 0.85 with its climate.
 fn grow(tree: Tree, climate: [F64], edit rng: random.Rng) -> List<F64> {
   var widths = List<F64>()
@@ -40,11 +53,14 @@ fn grow(tree: Tree, climate: [F64], edit rng: random.Rng) -> List<F64> {
 
   match tree {
     :whole | :from_elsewhere => {}
-    :lacks_a_ring => {
-      driest = climate[25..75].find_min_by(weather => weather) else panic("no years")
-      _ = widths.remove(25 + driest)
+    :lacks_a_ring(part) => {
+      driest = part.years().min_by(year => climate[year]) else panic("no years")
+      _ = widths.remove(driest)
     }
-    :doubles_a_ring => widths.insert(25 + rng.below(50), noise(edit rng))
+    :doubles_a_ring(part) => {
+      years = part.years()
+      widths.insert(years[rng.below(years.size)], noise(edit rng))
+    }
   }
 
   widths
@@ -84,14 +100,39 @@ test "whole trees" {
   expect date_forest(:whole) == Tally { right: 186, undated: 13, a_year_off: 1 }
 }
 
-test "trees that lack a ring" {
+test "trees that lack a ring anywhere" {
   set_time_limit(120s)
-  expect date_forest(:lacks_a_ring) == Tally { right: 169, undated: 27, a_year_off: 4 }
+  expect date_forest(:lacks_a_ring(:anywhere)) == Tally { right: 132, undated: 45, a_year_off: 23 }
 }
 
-test "trees with a doubled ring" {
+test "trees that lack a ring in their middle half" {
   set_time_limit(120s)
-  expect date_forest(:doubles_a_ring) == Tally { right: 180, undated: 20 }
+  expect date_forest(:lacks_a_ring(:middle_half))
+    == Tally { right: 169, undated: 27, a_year_off: 4 }
+}
+
+// Too few marks lie beyond such a ring to pay its penalty, so that end is often dated a year off.
+test "trees that lack a ring near an end" {
+  set_time_limit(120s)
+  expect date_forest(:lacks_a_ring(:near_an_end))
+    == Tally { right: 20, undated: 71, a_year_off: 108, wrong: 1 }
+}
+
+test "trees with a doubled ring anywhere" {
+  set_time_limit(120s)
+  expect date_forest(:doubles_a_ring(:anywhere))
+    == Tally { right: 142, undated: 26, a_year_off: 31, wrong: 1 }
+}
+
+test "trees with a doubled ring in their middle half" {
+  set_time_limit(120s)
+  expect date_forest(:doubles_a_ring(:middle_half)) == Tally { right: 180, undated: 20 }
+}
+
+test "trees with a doubled ring near an end" {
+  set_time_limit(120s)
+  expect date_forest(:doubles_a_ring(:near_an_end))
+    == Tally { right: 35, undated: 68, a_year_off: 97 }
 }
 
 test "trees that aren't in the master" {
