@@ -1,5 +1,5 @@
 // Draws the sample standing over the master, with a column for each ring and each missing ring.
-import ./placement { Placement }
+import ./placement { EditKind, Placement }
 import ./strip { Strip }
 
 pub const legend = """
@@ -30,9 +30,68 @@ pub fn draw(sample: Strip, master: Strip, placement: Placement, width: Int) -> T
   rows.join("\n")
 }
 
+spec fn rings_drawn(columns: [Column]) -> Int {
+  columns.count(column => column.sample.symbol != 'M')
+}
+
+spec fn years_drawn(columns: [Column]) -> Int {
+  columns.count(column => column.master.symbol != '=')
+}
+
+// Each ring has its own number and height, and follows the one before it.
+spec fn counts_rings(columns: [Column], sample: Strip) -> Bool {
+  every at, column in columns {
+    ring = rings_drawn(columns[..at])
+    if column.sample.symbol != 'M' {
+      column.sample.number == sample.first_number + ring
+        and sample.heights.get(ring) == column.sample.height
+    }
+  }
+}
+
+// Each year follows the one before it, unless it's marked as the same year again.
+spec fn counts_years(columns: [Column], first_year: Int) -> Bool {
+  every at, column in columns {
+    column.master.number == first_year + years_drawn(columns[..at + 1]) - 1
+  }
+}
+
+spec fn Column.has_edit(self, placement: Placement, kind: EditKind) -> Bool {
+  any change in placement.edits { @master.number == change.year and change.kind == kind }
+}
+
 fn line_up(sample: Strip, master: Strip, placement: Placement) -> List<Column> {
+  spec ring_count = sample.heights.size
+  claim counts_rings(result, sample) and rings_drawn(result) == ring_count
+  claim counts_years(result, placement.first_year)
+  claim if placement.is_orderly(ring_count) {
+    result.last()?.master.number == placement.end(ring_count)
+  }
+
+  // Each year has the master's mark for it, once.
+  claim every column in result {
+    column.master.number is some(year)
+      and if column.master.symbol != '=' {
+        column.master.height == (master.heights.get(year - master.first_number) else 0)
+      }
+  }
+
+  // The columns that are marked as missing or doubled are just those of the placement's edits.
+  claim if placement.is_orderly(ring_count) {
+    every column in result {
+      (column.sample.symbol == 'M') == column.has_edit(placement, :missing)
+        and (column.sample.symbol == 'D') == column.has_edit(placement, :doubled)
+    }
+  }
+
   var columns = List<Column>()
-  for slot in placement.slots(sample.heights.size) {
+  slots = placement.slots(sample.heights.size)
+  for at, slot in slots {
+    invariant rings_drawn(columns) == slots[..at].sum(before => before.rings)
+    invariant years_drawn(columns) == at
+    invariant counts_rings(columns, sample)
+    invariant counts_years(columns, placement.first_year)
+
     year = year_cell(master, slot.year)
     match slot.rings {
       0 => columns.push(Column { sample: Cell { number: none, symbol: 'M' }, master: year })

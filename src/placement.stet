@@ -2,6 +2,8 @@
 import ./score
 import ./strip { Strip }
 
+part proofs/placement
+
 // A missing ring is a year with no column in the sample. A doubled ring is a year with two.
 pub table EditKind | rings: Size {
   missing          | 0
@@ -29,6 +31,37 @@ pub fn Pair.new(sample: Strip, master: Strip) -> Pair {
 
 pub fn Pair.master_end(self) -> Int { @master_start + @master.size - 1 }
 
+pub spec fn count_kind(edits: [Edit], kind: EditKind) -> Int {
+  edits.count(change => change.kind == kind)
+}
+
+// Each missing ring makes a sample a year longer, and each doubled ring makes it a year shorter.
+pub spec fn added_years(edits: [Edit]) -> Int {
+  count_kind(edits, :missing) - count_kind(edits, :doubled)
+}
+
+// The year of the sample's last ring.
+pub spec fn Placement.end(self, ring_count: Int) -> Int {
+  @first_year + ring_count - 1 + added_years(@edits)
+}
+
+// Whether the edits are in order, one to a year, and strictly between two years.
+pub spec fn lie_between(edits: [Edit], after: Int, before: Int) -> Bool {
+  (every change in edits { after < change.year < before }) and every at in 0..edits.size {
+    every earlier in 0..at { edits[earlier].year < edits[at].year }
+  }
+}
+
+// Whether each edit has a year of its own, between those of the sample's first and last rings.
+pub spec fn Placement.is_orderly(self, ring_count: Int) -> Bool {
+  ring_count > 0 and lie_between(@edits, @first_year, @end(ring_count))
+}
+
+// How many of the sample's rings grew before a year.
+pub spec fn rings_before(first_year: Int, edits: [Edit], year: Int) -> Int {
+  year - first_year - added_years(edits.filter(change => change.year < year))
+}
+
 // Lists the years from the sample's first ring to its last.
 pub fn Placement.slots(self, ring_count: Size) -> List<Slot> {
   // No year is skipped or repeated.
@@ -45,15 +78,40 @@ pub fn Placement.slots(self, ring_count: Size) -> List<Slot> {
     }
   }
 
+  // The years stop at the last ring's, and every edit that's listed is applied.
+  claim if @is_orderly(ring_count) { @first_year + result.size - 1 == @end(ring_count) }
+  claim if @is_orderly(ring_count) {
+    every change in @edits {
+      result[change.year - @first_year].rings == if change.kind == :missing { 0 } else { 2 }
+    }
+  }
+
+  claim if @is_orderly(ring_count) {
+    every slot in result {
+      slot.first_ring == rings_before(@first_year, @edits, slot.year)
+    }
+  }
+
   var slots = List<Slot>(), placed: Size = 0
   while placed < ring_count {
+    invariant if @is_orderly(ring_count) {
+      placed == rings_before(@first_year, @edits, @first_year + slots.size)
+        and @first_year + slots.size <= @end(ring_count) + 1
+    }
+
+    invariant every at, slot in slots { slot.rings == @rings_in(@first_year + at) }
+
     year = @first_year + slots.size
     rings = @rings_in(year)
+    proof rings_run_out_at_end(self, ring_count, year)
+    proof rings_run_out_at_end(self, ring_count, year + 1)
+    proof one_more_year(@first_year, @edits, year)
     if placed + rings > ring_count { panic("the search never doubles the last ring") }
     slots.push(Slot { year, first_ring: placed, rings })
     placed += rings
   }
 
+  proof rings_run_out_at_end(self, ring_count, @first_year + slots.size)
   slots
 }
 
@@ -62,6 +120,8 @@ fn Placement.rings_in(self, year: Int) -> Size {
 }
 
 pub fn Pair.last_year(self, placement: Placement) -> Int {
+  claim result == placement.end(@sample.size)
+
   missing = placement.edits.count(change => change.kind == :missing)
   doubled = placement.edits.count(change => change.kind == :doubled)
   placement.first_year + @sample.size - 1 + missing - doubled
