@@ -22,6 +22,10 @@ pub data Slot { year: Int, first_ring: Size, rings: Size }
 pub data Pair { sample: List<Size>, master: List<Size>, master_start: Int }
 
 pub fn Pair.new(sample: Strip, master: Strip) -> Pair {
+  claim result.sample == score.strengths(sample.heights)
+  claim result.master == score.strengths(master.heights)
+  claim result.master_start == master.first_number
+
   Pair {
     sample: score.strengths(sample.heights),
     master: score.strengths(master.heights),
@@ -127,22 +131,74 @@ pub fn Pair.last_year(self, placement: Placement) -> Int {
   placement.first_year + @sample.size - 1 + missing - doubled
 }
 
+pub spec fn Pair.first_shared(self, first_year: Int) -> Int { max(first_year, @master_start) }
+
+pub spec fn Pair.last_shared(self, placement: Placement) -> Int {
+  min(placement.end(@sample.size), @master_start + @master.size - 1)
+}
+
+// Whether the strips share a year, and each edit is strictly inside the years that they share.
+pub spec fn Pair.allows(self, placement: Placement) -> Bool {
+  first = @first_shared(placement.first_year)
+  last = @last_shared(placement)
+  first <= last and @sample.size > 0 and lie_between(placement.edits, first, last)
+}
+
+pub spec fn is_edited(edits: [Edit], year: Int) -> Bool { edits.any(change => change.year == year) }
+
+pub spec fn Pair.points_in(self, first_year: Int, edits: [Edit], year: Int) -> Int {
+  if is_edited(edits, year) { return 0 }
+  score.stated_points(
+    @sample.get(rings_before(first_year, edits, year)) else 0,
+    @master.get(year - @master_start) else 0,
+  )
+}
+
+// The points for the shared years before `stop`, less 60 for each edit.
+pub spec fn Pair.fit_before(self, first_year: Int, edits: [Edit], stop: Int) -> Int {
+  years = range_list(@first_shared(first_year), stop)
+  years.sum(year => @points_in(first_year, edits, year)) - 60 * edits.size
+}
+
+// A placement's score, as README.md defines it.
+pub spec fn Pair.fit(self, placement: Placement) -> Int {
+  @fit_before(placement.first_year, placement.edits, @last_shared(placement) + 1)
+}
+
+// The number of years that are in both strips, and have no edit.
+pub spec fn Pair.compared_years(self, placement: Placement) -> Int {
+  years = range_list(@first_shared(placement.first_year), @last_shared(placement) + 1)
+  years.count(year => not is_edited(placement.edits, year))
+}
+
 // The first and last years that are in both strips.
 pub fn Pair.shared_years(self, placement: Placement) -> (Int, Int) {
+  claim result.0 == @first_shared(placement.first_year) and result.1 == @last_shared(placement)
+
   (max(placement.first_year, @master_start), min(@last_year(placement), @master_end()))
 }
 
 // The number of years that are compared. A year with an edit isn't, so it can't lengthen an
 // overlap.
 pub fn Pair.overlap(self, placement: Placement) -> Int {
+  claim if @allows(placement) { result == @compared_years(placement) }
+
   (first, last) = @shared_years(placement)
+  proof each_edit_takes_a_year(placement.edits, first, last + 1)
   last - first + 1 - placement.edits.size
 }
 
 // A year with an edit pays the penalty, and its marks aren't scored.
 pub fn Pair.score(self, placement: Placement) -> Int {
+  claim if @allows(placement) { result == @fit(placement) }
+
   var total = -score.edit_penalty * placement.edits.size
-  for slot in placement.slots(@sample.size) {
+  for at, slot in placement.slots(@sample.size) {
+    invariant if @allows(placement) {
+      stop = min(placement.first_year + at, @master_start + @master.size)
+      total == @fit_before(placement.first_year, placement.edits, stop)
+    }
+
     if slot.rings == 1 and @master.get(slot.year - @master_start) is some(strength) {
       total += score.points(@sample[slot.first_ring], strength)
     }

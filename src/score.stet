@@ -25,9 +25,15 @@ pub fn strengths(heights: [Size]) -> List<Size> {
   })
 }
 
+// The table of points in README.md.
+pub spec fn stated_points(sample: Int, master: Int) -> Int {
+  if sample == 0 or master == 0 { -sample - master } else { 3 * min(sample, master) }
+}
+
 // Two marks that meet earn three times the weaker one. A mark that faces an empty column loses its
 // own strength. Two empty columns earn nothing, since most years are empty wherever a strip lies.
 pub fn points(sample: Size, master: Size) -> Int {
+  claim result == stated_points(sample, master)
   claim (result > 0) == (sample > 0 and master > 0)
   claim (result < 0) == ((sample > 0) != (master > 0))
 

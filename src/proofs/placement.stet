@@ -40,3 +40,24 @@ proof fn rings_run_out_at_end(placement: Placement, ring_count: Int, year: Int) 
     rings_only_add_up(placement.first_year, placement.edits, year, end)
   }
 }
+
+proof fn each_edit_takes_a_year(edits: [Edit], from: Int, stop: Int) {
+  decreases stop - from
+  claim if from <= stop and lie_between(edits, from - 1, stop) {
+    range_list(from, stop).count(year => not is_edited(edits, year)) == stop - from - edits.size
+  }
+
+  if from < stop and lie_between(edits, from - 1, stop) {
+    if edits.last() is some(last) and last.year == stop - 1 {
+      earlier = edits[..edits.size - 1]
+      each_edit_takes_a_year(earlier, from, stop - 1)
+      count_same(
+        range_list(from, stop - 1),
+        year => not is_edited(edits, year),
+        year => not is_edited(earlier, year),
+      )
+    } else {
+      each_edit_takes_a_year(edits, from, stop - 1)
+    }
+  }
+}
