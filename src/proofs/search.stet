@@ -1,0 +1,176 @@
+// Why `starting_in` is right. Its attempt for so many missing and doubled rings is always a real
+// way to get to the current year, with the score that it says.
+part of search
+
+// One call of `starting_in`.
+spec data Walk { pair: Pair, first_year: Int, max_edits: Int }
+
+// The start of a year, reached with so many edits of each kind.
+spec data Stage { year: Int, missing: Int, doubled: Int }
+
+spec fn Stage.next(self) -> Stage { Stage { ..self, year: @year + 1 } }
+
+spec fn Walk.start(self) -> Int { @pair.first_shared(@first_year) }
+
+spec fn Walk.ring(self, stage: Stage) -> Int {
+  stage.year - @first_year - stage.missing + stage.doubled
+}
+
+spec fn Walk.leads_to(self, edits: [Edit], stage: Stage) -> Bool {
+  lie_between(edits, @start(), stage.year)
+    and count_kind(edits, :missing) == stage.missing
+    and count_kind(edits, :doubled) == stage.doubled
+}
+
+spec fn Walk.fit(self, edits: [Edit], stop: Int) -> Int {
+  @pair.fit_before(@first_year, edits, stop)
+}
+
+// What the stage's year earns if it has no edit.
+spec fn Walk.points(self, stage: Stage) -> Int {
+  score.stated_points(
+    @pair.sample.get(@ring(stage)) else 0,
+    @pair.master.get(stage.year - @pair.master_start) else 0,
+  )
+}
+
+// An attempt that has run past the sample's last ring is never finished, so it may hold anything.
+spec fn Walk.is_real(self, held: Attempt?, stage: Stage) -> Bool {
+  opaque
+  if @ring(stage) > @pair.sample.size { return true }
+  some(attempt) = held else return true
+  @leads_to(attempt.edits, stage) and attempt.score == @fit(attempt.edits, stage.year)
+}
+
+// The attempts from `missing` and `doubled` up have been through the year, and the rest haven't.
+spec fn Walk.is_at(
+  self,
+  attempts: [List<Attempt?>],
+  year: Int,
+  missing: Int,
+  doubled: Int,
+) -> Bool {
+  attempts.size == @max_edits + 1
+    and (every row in attempts { row.size == @max_edits + 1 })
+    and every m in 0..@max_edits + 1 {
+      every d in 0..@max_edits - m + 1 {
+        is_done = m > missing or (m == missing and d >= doubled)
+        stage = Stage { year: if is_done { year + 1 } else { year }, missing: m, doubled: d }
+        @is_real(attempts[m][d], stage)
+      }
+    }
+}
+
+spec fn Walk.are_accurate(self, found: [Candidate]) -> Bool {
+  every candidate in found {
+    candidate.is_accurate(@pair)
+      and candidate.placement.first_year == @first_year
+      and candidate.placement.edits.size <= @max_edits
+  }
+}
+
+proof fn plain_year(walk: Walk, edits: [Edit], stage: Stage) {
+  require walk.leads_to(edits, stage), stage.year >= walk.start()
+
+  claim walk.fit(edits, stage.year + 1) == walk.fit(edits, stage.year) + walk.points(stage)
+
+  prove edits.filter(change => change.year < stage.year) == edits
+  prove rings_before(walk.first_year, edits, stage.year) == walk.ring(stage)
+}
+
+proof fn edited_year(walk: Walk, edits: [Edit], change: Edit) {
+  require change.year >= walk.start()
+
+  claim walk.fit(edits + [change], change.year + 1) == walk.fit(edits, change.year) - 60
+
+  spec years = range_list(walk.start(), change.year)
+  prove every year in years {
+    walk.pair.points_in(walk.first_year, edits + [change], year)
+      == walk.pair.points_in(walk.first_year, edits, year)
+  }
+
+  sum_same(
+    years,
+    year => walk.pair.points_in(walk.first_year, edits + [change], year),
+    year => walk.pair.points_in(walk.first_year, edits, year),
+  )
+}
+
+// The attempt that's one edit short of a stage.
+spec fn without_one(attempts: [List<Attempt?>], stage: Stage, kind: EditKind) -> Attempt? {
+  match kind {
+    :missing => if stage.missing > 0 {
+      attempt_at(attempts, stage.missing - 1, stage.doubled)
+    } else {
+      none
+    }
+    :doubled => if stage.doubled > 0 {
+      attempt_at(attempts, stage.missing, stage.doubled - 1)
+    } else {
+      none
+    }
+  }
+}
+
+spec fn attempt_at(attempts: [List<Attempt?>], missing: Int, doubled: Int) -> Attempt? {
+  row = try attempts.get(missing)
+  try row.get(doubled)
+}
+
+// Whether an attempt is one of those from before the year, with the year's points or an edit in it.
+spec fn Walk.is_step(self, before: [List<Attempt?>], attempt: Attempt, stage: Stage) -> Bool {
+  if attempt_at(before, stage.missing, stage.doubled) is some(held)
+      and attempt.edits == held.edits
+      and attempt.score == held.score + @points(stage) {
+    return true
+  }
+
+  stage.year > @start()
+    and attempt.edits.last() is some(change)
+    and change.year == stage.year
+    and without_one(before, stage, change.kind) is some(earlier)
+    and attempt.edits == earlier.edits + [change]
+    and attempt.score == earlier.score - 60
+}
+
+// Whether this stage's attempt is the next to go through the year.
+spec fn Walk.is_due(self, attempts: [List<Attempt?>], stage: Stage) -> Bool {
+  stage.year >= @start()
+    and stage.missing >= 0
+    and 0 <= stage.doubled <= @max_edits - stage.missing
+    and @is_at(attempts, stage.year, stage.missing, stage.doubled + 1)
+}
+
+proof fn stays_real(walk: Walk, before: [List<Attempt?>], next: Attempt?, stage: Stage) {
+  require walk.is_due(before, stage)
+  require if next is some(attempt) and walk.ring(stage) < walk.pair.sample.size {
+    walk.is_step(before, attempt, stage)
+  }
+
+  claim walk.is_real(next, stage.next())
+
+  if next is some(attempt) and walk.ring(stage) < walk.pair.sample.size {
+    can_finish(walk, before, stage)
+    if attempt.edits.last() is some(change)
+        and change.year == stage.year
+        and without_one(before, stage, change.kind) is some(earlier) {
+      edited_year(walk, earlier.edits, change)
+    }
+  }
+}
+
+proof fn can_finish(walk: Walk, attempts: [List<Attempt?>], stage: Stage) {
+  require walk.is_due(attempts, stage), walk.ring(stage) < walk.pair.sample.size
+
+  claim if attempts[stage.missing][stage.doubled] is some(attempt) {
+    walk.leads_to(attempt.edits, stage)
+      and attempt.edits.size == stage.missing + stage.doubled
+      and walk.fit(attempt.edits, stage.year + 1) == attempt.score + walk.points(stage)
+  }
+
+  prove walk.is_real(attempts[stage.missing][stage.doubled], stage)
+
+  if attempts[stage.missing][stage.doubled] is some(attempt) {
+    plain_year(walk, attempt.edits, stage)
+  }
+}
