@@ -61,6 +61,12 @@ pub spec fn Placement.is_orderly(self, ring_count: Int) -> Bool {
   ring_count > 0 and lie_between(@edits, @first_year, @end(ring_count))
 }
 
+// The same place on the master, as NOTES.md defines it.
+pub spec fn Placement.is_at_place_of(self, other: Placement) -> Bool {
+  edits = @edits.size + other.edits.size
+  other.first_year - edits <= @first_year <= other.first_year + edits
+}
+
 // How many of the sample's rings grew before a year.
 pub spec fn rings_before(first_year: Int, edits: [Edit], year: Int) -> Int {
   year - first_year - added_years(edits.filter(change => change.year < year))
@@ -139,8 +145,12 @@ pub spec fn Pair.last_shared(self, placement: Placement) -> Int {
 
 // Whether the strips share a year, and each edit is strictly inside the years that they share.
 pub spec fn Pair.allows(self, placement: Placement) -> Bool {
+  // Missing rings can't be what brings the sample as far as the master.
+  claim if result { placement.first_year + @sample.size > @master_start }
+
   first = @first_shared(placement.first_year)
   last = @last_shared(placement)
+  proof each_edit_takes_a_year(placement.edits, first + 1, last)
   first <= last and @sample.size > 0 and lie_between(placement.edits, first, last)
 }
 

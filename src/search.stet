@@ -20,6 +20,34 @@ pub spec fn Candidate.is_accurate(self, pair: Pair) -> Bool {
     and @score == pair.fit(@placement)
 }
 
+// Whether the candidate has the placement's dates, and a higher score or else no more edits.
+pub spec fn Candidate.stands_for(self, placement: Placement, pair: Pair) -> Bool {
+  @placement.first_year == placement.first_year
+    and @last_year == placement.end(pair.sample.size)
+    and @score >= pair.fit(placement)
+    and (@score > pair.fit(placement) or @placement.edits.size <= placement.edits.size)
+}
+
+// The order in NOTES.md: the higher score, fewer edits, the longer overlap, and the earlier dates.
+pub spec fn Candidate.outranks(self, other: Candidate) -> Bool {
+  if @score != other.score { return @score > other.score }
+  edits = @placement.edits.size
+  if edits != other.placement.edits.size { return edits < other.placement.edits.size }
+  if @overlap != other.overlap { return @overlap > other.overlap }
+  first_year = @placement.first_year
+  if first_year != other.placement.first_year { return first_year < other.placement.first_year }
+  @last_year < other.last_year
+}
+
+pub spec fn have_different_dates(candidates: [Candidate]) -> Bool {
+  every at, later in candidates {
+    every earlier in 0..at {
+      candidates[earlier].placement.first_year != later.placement.first_year
+        or candidates[earlier].last_year != later.last_year
+    }
+  }
+}
+
 // The best way found so far to reach a year with so many missing rings and so many doubled ones.
 data Attempt { score: Int, edits: List<Edit> }
 
@@ -29,12 +57,41 @@ data Attempt { score: Int, edits: List<Edit> }
 // can be evidence for it.
 pub fn rank(pair: Pair, max_edits: EditLimit) -> List<Candidate> {
   claim every at in 1..result.size { result[at - 1].score >= result[at].score }
+  claim every at, later in result {
+    every earlier in 0..at { result[earlier].outranks(later) }
+  }
+
+  claim have_different_dates(result)
   claim every candidate in result {
     candidate.is_accurate(pair) and candidate.placement.edits.size <= max_edits
   }
 
+  // Every overlap is tried, with every choice of edits.
+  claim every placement: Placement {
+    if pair.allows(placement) and placement.edits.size <= max_edits {
+      any candidate in result { candidate.stands_for(placement, pair) }
+    }
+  }
+
+  // No placement fits better than the first candidate, whether or not it's in the list.
+  claim every placement: Placement {
+    if pair.allows(placement) and placement.edits.size <= max_edits {
+      result.size > 0 and result[0].score >= pair.fit(placement)
+    }
+  }
+
   var candidates = List<Candidate>()
-  for first_year in pair.master_start - pair.sample.size + 1..=pair.master_end() {
+  for first_year in pair.master_start - pair.sample.size + 1..pair.master_end() + 1 {
+    invariant have_different_dates(candidates)
+    invariant every candidate in candidates { candidate.placement.first_year < first_year }
+    invariant every placement: Placement {
+      if pair.allows(placement)
+          and placement.edits.size <= max_edits
+          and placement.first_year < first_year {
+        any candidate in candidates { candidate.stands_for(placement, pair) }
+      }
+    }
+
     candidates.append(best_for_each_last_year(starting_in(first_year, pair, max_edits)))
   }
 
@@ -49,9 +106,29 @@ pub fn best_past_limit(pair: Pair, best: Candidate, max_edits: EditLimit) -> Can
     found.is_accurate(pair) and max_edits < found.placement.edits.size <= max_edits + 3
   }
 
+  // It's as good as any placement with up to three edits too many at the same place on the master.
+  claim every other: Placement {
+    if pair.allows(other)
+        and max_edits < other.edits.size <= max_edits + 3
+        and best.placement.edits.size <= max_edits
+        and other.is_at_place_of(best.placement) {
+      result is some(found) and found.score >= pair.fit(other)
+    }
+  }
+
   reach = 2 * max_edits + spare_edits
   var candidates = List<Candidate>()
-  for first_year in best.placement.first_year - reach..=best.placement.first_year + reach {
+  for first_year in best.placement.first_year - reach..best.placement.first_year + reach + 1 {
+    invariant every other: Placement {
+      if pair.allows(other)
+          and other.edits.size <= max_edits + 3
+          and best.placement.first_year - reach <= other.first_year < first_year {
+        any found in candidates {
+          found.score >= pair.fit(other) and found.placement.edits.size == other.edits.size
+        }
+      }
+    }
+
     candidates.append(starting_in(first_year, pair, max_edits + spare_edits))
   }
 
@@ -67,6 +144,15 @@ fn Candidate.rank_key(self) -> (Int, Int, Int, Int, Int) {
 // A missing ring and a doubled one cancel out, so several candidates can end in the same year.
 fn best_for_each_last_year(take candidates: List<Candidate>) -> List<Candidate> {
   claim every kept in result { (old candidates).has(kept) }
+  claim every offered in old candidates {
+    any kept in result {
+      kept.last_year == offered.last_year and not offered.outranks(kept)
+    }
+  }
+
+  claim every at in 0..result.size {
+    every earlier in 0..at { result[earlier].last_year < result[at].last_year }
+  }
 
   candidates.sort_by(candidate => (candidate.last_year, candidate.rank_key()))
   candidates.dedup_by(candidate => candidate.last_year)
@@ -78,6 +164,13 @@ fn best_for_each_last_year(take candidates: List<Candidate>) -> List<Candidate> 
 fn starting_in(first_year: Int, pair: Pair, max_edits: Size) -> List<Candidate> {
   spec walk = Walk { pair, first_year, max_edits }
   claim walk.are_accurate(result)
+  claim every placement: Placement {
+    if walk.tries(placement) {
+      any found in result {
+        found.stands_for(placement, pair) and found.placement.edits.size == placement.edits.size
+      }
+    }
+  }
 
   var attempts = List.filled(max_edits + 1, List<Attempt?>.filled(max_edits + 1, none))
   attempts[0][0] = Attempt { score: 0, edits: [] }
@@ -85,19 +178,24 @@ fn starting_in(first_year: Int, pair: Pair, max_edits: Size) -> List<Candidate> 
 
   start = max(first_year, pair.master_start)
   end = min(first_year + pair.sample.size - 1 + max_edits, pair.master_end())
+  proof starts_unbeaten(walk, attempts)
   for year in start..end + 1 {
     invariant walk.are_accurate(finished)
     invariant walk.is_at(attempts, year, max_edits + 1, 0)
+    invariant walk.covers(finished, year, max_edits + 1, 0)
 
     // Counting down means that an edit extends an attempt as it stood before this year.
     for missing in reverse 0..max_edits + 1 {
       invariant walk.are_accurate(finished)
       invariant walk.is_at(attempts, year, missing, 0)
+      invariant walk.covers(finished, year, missing, 0)
 
       for doubled in reverse 0..max_edits - missing + 1 {
         invariant walk.are_accurate(finished)
         invariant walk.is_at(attempts, year, missing, doubled)
+        invariant walk.covers(finished, year, missing, doubled)
 
+        spec finished_before = finished
         spec before = attempts
         spec stage = Stage { year, missing, doubled }
         ring = year - first_year - missing + doubled
@@ -124,6 +222,8 @@ fn starting_in(first_year: Int, pair: Pair, max_edits: Size) -> List<Candidate> 
         }
 
         proof stays_real(walk, before, attempts[missing][doubled], stage)
+        proof stays_unbeaten(walk, before, attempts[missing][doubled], stage)
+        proof stays_covered(walk, before, finished_before, finished, stage)
       }
     }
   }

@@ -42,6 +42,16 @@ spec fn Walk.is_real(self, held: Attempt?, stage: Stage) -> Bool {
   @leads_to(attempt.edits, stage) and attempt.score == @fit(attempt.edits, stage.year)
 }
 
+spec fn Walk.is_unbeaten(self, held: Attempt?, stage: Stage) -> Bool {
+  opaque
+  if @ring(stage) > @pair.sample.size { return true }
+  every edits: List<Edit> {
+    if @leads_to(edits, stage) {
+      held is some(attempt) and attempt.score >= @fit(edits, stage.year)
+    }
+  }
+}
+
 // The attempts from `missing` and `doubled` up have been through the year, and the rest haven't.
 spec fn Walk.is_at(
   self,
@@ -56,7 +66,7 @@ spec fn Walk.is_at(
       every d in 0..@max_edits - m + 1 {
         is_done = m > missing or (m == missing and d >= doubled)
         stage = Stage { year: if is_done { year + 1 } else { year }, missing: m, doubled: d }
-        @is_real(attempts[m][d], stage)
+        @is_real(attempts[m][d], stage) and @is_unbeaten(attempts[m][d], stage)
       }
     }
 }
@@ -66,6 +76,38 @@ spec fn Walk.are_accurate(self, found: [Candidate]) -> Bool {
     candidate.is_accurate(@pair)
       and candidate.placement.first_year == @first_year
       and candidate.placement.edits.size <= @max_edits
+  }
+}
+
+spec fn Walk.tries(self, placement: Placement) -> Bool {
+  @pair.allows(placement)
+    and placement.first_year == @first_year
+    and placement.edits.size <= @max_edits
+}
+
+spec fn Walk.last_stage(self, placement: Placement) -> Stage {
+  Stage {
+    year: @pair.last_shared(placement),
+    missing: count_kind(placement.edits, :missing),
+    doubled: count_kind(placement.edits, :doubled),
+  }
+}
+
+spec fn Walk.has_match(self, found: [Candidate], placement: Placement) -> Bool {
+  any candidate in found {
+    candidate.stands_for(placement, @pair)
+      and candidate.placement.edits.size == placement.edits.size
+  }
+}
+
+// Whether a candidate stands for each placement that ends at a stage which has been passed.
+spec fn Walk.covers(self, found: [Candidate], year: Int, missing: Int, doubled: Int) -> Bool {
+  every placement: Placement {
+    last = @last_stage(placement)
+    is_done = last.missing > missing or (last.missing == missing and last.doubled >= doubled)
+    if @tries(placement) and (last.year < year or (last.year == year and is_done)) {
+      @has_match(found, placement)
+    }
   }
 }
 
@@ -172,5 +214,122 @@ proof fn can_finish(walk: Walk, attempts: [List<Attempt?>], stage: Stage) {
 
   if attempts[stage.missing][stage.doubled] is some(attempt) {
     plain_year(walk, attempt.edits, stage)
+  }
+}
+
+proof fn starts_unbeaten(walk: Walk, attempts: [List<Attempt?>]) {
+  require attempt_at(attempts, 0, 0) is some(attempt) and attempt.score == 0
+
+  claim every m in 0..walk.max_edits + 1 {
+    every d in 0..walk.max_edits - m + 1 {
+      walk.is_unbeaten(attempt_at(attempts, m, d), Stage {
+        year: walk.start(),
+        missing: m,
+        doubled: d,
+      })
+    }
+  }
+}
+
+// Whether an attempt scores as much as any step from those before the year.
+spec fn Walk.is_best_step(self, before: [List<Attempt?>], next: Attempt?, stage: Stage) -> Bool {
+  (attempt_at(before, stage.missing, stage.doubled) is not some(held)
+      or scores_at_least(next, held.score + @points(stage)))
+    and (stage.year == @start()
+      or without_one(before, stage, :missing) is not some(a)
+      or scores_at_least(next, a.score - 60))
+    and (stage.year == @start()
+      or without_one(before, stage, :doubled) is not some(b)
+      or scores_at_least(next, b.score - 60))
+}
+
+spec fn scores_at_least(held: Attempt?, least: Int) -> Bool {
+  held is some(attempt) and attempt.score >= least
+}
+
+// Any way through the year has its last edit in that year, or has none there.
+proof fn beats_one_way(
+  walk: Walk,
+  before: [List<Attempt?>],
+  next: Attempt?,
+  stage: Stage,
+  edits: List<Edit>,
+) {
+  require walk.is_due(before, stage), walk.ring(stage) < walk.pair.sample.size
+  require walk.is_best_step(before, next, stage), walk.leads_to(edits, stage.next())
+
+  claim scores_at_least(next, walk.fit(edits, stage.year + 1))
+
+  if edits.last() is some(change) and change.year == stage.year {
+    spec earlier = edits[..edits.size - 1]
+    spec from = if change.kind == :missing {
+      Stage { ..stage, missing: stage.missing - 1 }
+    } else {
+      Stage { ..stage, doubled: stage.doubled - 1 }
+    }
+
+    prove edits == earlier + [change]
+    edited_year(walk, earlier, change)
+    prove walk.leads_to(earlier, from)
+    prove walk.is_unbeaten(without_one(before, stage, change.kind), from)
+    prove scores_at_least(without_one(before, stage, change.kind), walk.fit(earlier, stage.year))
+  } else {
+    plain_year(walk, edits, stage)
+    prove walk.is_unbeaten(before[stage.missing][stage.doubled], stage)
+  }
+}
+
+proof fn stays_unbeaten(walk: Walk, before: [List<Attempt?>], next: Attempt?, stage: Stage) {
+  require walk.is_due(before, stage)
+  require if walk.ring(stage) < walk.pair.sample.size { walk.is_best_step(before, next, stage) }
+
+  claim walk.is_unbeaten(next, stage.next())
+
+  if walk.ring(stage) < walk.pair.sample.size {
+    prove every edits: List<Edit> {
+      if walk.leads_to(edits, stage.next()) {
+        scores_at_least(next, walk.fit(edits, stage.year + 1))
+      }
+    } by {
+      beats_one_way(walk, before, next, stage, edits)
+    }
+  }
+}
+
+spec fn Walk.is_last(self, stage: Stage) -> Bool {
+  @ring(stage) == @pair.sample.size - 1
+    or (@ring(stage) < @pair.sample.size
+      and stage.year == @pair.master_start + @pair.master.size - 1)
+}
+
+proof fn stays_covered(
+  walk: Walk,
+  attempts: [List<Attempt?>],
+  earlier: [Candidate],
+  found: [Candidate],
+  stage: Stage,
+) {
+  require walk.is_due(attempts, stage)
+  require walk.covers(earlier, stage.year, stage.missing, stage.doubled + 1)
+  require earlier.is_prefix_of(found)
+  require if walk.is_last(stage) and attempts[stage.missing][stage.doubled] is some(attempt) {
+    found.last() is some(last)
+      and last.placement.first_year == walk.first_year
+      and last.last_year
+        == walk.first_year + walk.pair.sample.size - 1 + stage.missing - stage.doubled
+      and last.placement.edits.size == stage.missing + stage.doubled
+      and last.score == attempt.score + walk.points(stage)
+  }
+
+  claim walk.covers(found, stage.year, stage.missing, stage.doubled)
+
+  prove walk.is_unbeaten(attempts[stage.missing][stage.doubled], stage)
+  prove every placement: Placement {
+    if walk.tries(placement) and walk.last_stage(placement) == stage {
+      walk.has_match(found, placement)
+    }
+  } by {
+    plain_year(walk, placement.edits, stage)
+    prove placement.edits.size == stage.missing + stage.doubled
   }
 }
