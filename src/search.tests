@@ -1,3 +1,5 @@
+import random
+
 const master: List<Size> = [0, 30, 0, 0, 20, 20, 0, 10, 0, 0, 0, 30, 0, 20, 0, 0, 30, 30, 0, 10]
 
 fn best_for(sample: List<Size>, max_edits: EditLimit = 2) -> Candidate {
@@ -73,7 +75,8 @@ fn read_on(pair: Pair, so_far: Reading, ring: Int, edits_left: Int) -> List<Read
 
 fn every_reading(pair: Pair, max_edits: Int) -> List<Reading> {
   var readings = List<Reading>()
-  for first_year in pair.master_start - 20..pair.master_start + 20 {
+  margin = pair.sample.size + max_edits + 1
+  for first_year in pair.master_start - margin..pair.master_start + pair.master.size + margin {
     empty = Reading { first_year, last_year: first_year - 1, edits: [], overlap: 0, score: 0 }
     readings.append(read_on(pair, empty, 0, max_edits))
   }
@@ -92,39 +95,105 @@ table Mark | strength: Size {
 type Marks = List<Mark> where 1 <= it.size <= 8
 type FewEdits = Int where 0 <= it <= 3
 
-test "the search finds the best of all readings for each pair of dates" (
+fn marked(sample_marks: [Mark], master_marks: [Mark], master_start: Int) -> Pair {
+  Pair {
+    sample: sample_marks.map(mark => mark.strength),
+    master: master_marks.map(mark => mark.strength),
+    master_start,
+  }
+}
+
+fn Candidate.reading(self) -> Reading {
+  Reading {
+    first_year: @placement.first_year,
+    last_year: @last_year,
+    edits: @placement.edits,
+    overlap: @overlap,
+    score: @score,
+  }
+}
+
+// NOTES.md's order. Readings that differ only in the years of their edits have the same standing.
+fn Reading.standing(self) -> List<Int> {
+  [-@score, @edits.size, -@overlap, @first_year, @last_year]
+}
+
+fn check_ranking(pair: Pair, max_edits: EditLimit) {
+  readings = every_reading(pair, max_edits)
+  var best = Map<(Int, Int), List<Int>>()
+  for reading in readings {
+    standing = reading.standing()
+    edit held = best.get_or_insert((reading.first_year, reading.last_year), standing)
+    if standing < held { held = standing }
+  }
+
+  found = rank(pair, max_edits)
+  expect found.map(candidate => candidate.reading().standing()) == best.values().sorted()
+  for candidate in found {
+    expect readings.has(candidate.reading())
+    expect pair.score(candidate.placement) == candidate.score
+    expect candidate.placement.slots(pair.sample.size).last()?.year == candidate.last_year
+  }
+}
+
+test "the search finds the best of all readings for each pair of dates, in order" (
   sample_marks: Marks,
   master_marks: Marks,
   master_start: i16,
   max_edits: FewEdits,
 ) {
-  pair = Pair {
-    sample: sample_marks.map(mark => mark.strength),
-    master: master_marks.map(mark => mark.strength),
-    master_start,
-  }
+  check_ranking(marked(sample_marks, master_marks, master_start), max_edits)
+}
 
-  readings = every_reading(pair, max_edits)
-  var best = Map<(Int, Int), Int>()
-  for reading in readings {
-    edit held = best.get_or_insert((reading.first_year, reading.last_year), reading.score)
-    held = max(held, reading.score)
-  }
+fn random_marks(size: Size, edit rng: random.Rng) -> List<Mark> {
+  var marks = List<Mark>()
+  for _ in 0..size { marks.push(Mark.all[rng.below(Mark.all.size)]) }
+  marks
+}
 
-  found = rank(pair, max_edits)
-  expect found.size == best.size
-  expect Map.of(found, one => ((one.placement.first_year, one.last_year), one.score)) == best
-  for Candidate { placement, last_year, overlap, score: total } in found {
-    first_year = placement.first_year
-    expect readings.has(Reading {
-      first_year,
-      last_year,
-      edits: placement.edits,
-      overlap,
-      score: total,
-    })
+test "it does so for long strips too" {
+  set_time_limit(120s)
+  (rings, years, max_edits) = each((120, 150, 1), (150, 40, 1), (35, 40, 2), (16, 18, 3))
+  var rng = random.new(1)
+  sample_marks = random_marks(rings, edit rng)
+  check_ranking(marked(sample_marks, random_marks(years, edit rng), 1700), max_edits)
+}
 
-    expect pair.score(placement) == total
-    expect placement.slots(pair.sample.size).last()?.year == last_year
-  }
+fn check_past_limit(pair: Pair, best: Candidate, max_edits: EditLimit) {
+  // This is how far apart two readings can start, and still be brought into step by their edits.
+  reach = max_edits + (max_edits + 3)
+  ruled_out = every_reading(pair, max_edits + 3).filter(reading => {
+    reading.edits.size > max_edits
+      and (reading.first_year - best.placement.first_year).abs() <= reach
+  })
+
+  found = best_past_limit(pair, best, max_edits)
+  expect found?.reading().standing() == ruled_out.map(reading => reading.standing()).min()
+  if found is some(candidate) { expect ruled_out.has(candidate.reading()) }
+}
+
+test "the look past the limit finds the best reading that has up to three edits too many" (
+  sample_marks: Marks,
+  master_marks: Marks,
+  max_edits: FewEdits,
+) {
+  pair = marked(sample_marks, master_marks, 1700)
+  check_past_limit(pair, rank(pair, max_edits)[0], max_edits)
+}
+
+test "it does so around any candidate, on a master that's longer than its reach" {
+  set_time_limit(120s)
+  max_edits = each(0, 1)
+  var rng = random.new(1)
+  sample_marks = random_marks(6, edit rng)
+  pair = marked(sample_marks, random_marks(16, edit rng), 1700)
+  for around in rank(pair, 0) { check_past_limit(pair, around, max_edits) }
+}
+
+test "the look past the limit stops at three more edits" {
+  cut = [70, 0, 70, 70, 0, 0, 70].map(strength => Size(strength))
+  master_with_gaps = [cut, cut, cut, cut, cut].join([Size(70)])
+  pair = Pair { sample: cut + cut + cut + cut + cut, master: master_with_gaps, master_start: 1700 }
+  expect best_past_limit(pair, rank(pair, 0)[0], 0)?.placement.edits.size == 3
+  expect best_past_limit(pair, rank(pair, 1)[0], 1)?.placement.edits.size == 4
 }
