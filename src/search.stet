@@ -39,6 +39,12 @@ pub spec fn Candidate.outranks(self, other: Candidate) -> Bool {
   @last_year < other.last_year
 }
 
+pub spec fn is_in_order(candidates: [Candidate]) -> Bool {
+  every at, later in candidates {
+    every earlier in 0..at { candidates[earlier].outranks(later) }
+  }
+}
+
 pub spec fn have_different_dates(candidates: [Candidate]) -> Bool {
   every at, later in candidates {
     every earlier in 0..at {

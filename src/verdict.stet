@@ -14,6 +14,16 @@ const rival_percent = 60
 
 pub type Doubt = short_overlap | weak_match | near_tie | too_few_edits
 
+// A near tie, as README.md defines it.
+pub spec fn nearly_ties(best: Candidate, other: Candidate) -> Bool {
+  best.score - other.score < 20
+    or (not other.placement.is_at_place_of(best.placement) and 5 * other.score >= 3 * best.score)
+}
+
+pub spec fn has_near_tie(ranked: [Candidate]) -> Bool {
+  any at in 1..ranked.size { nearly_ties(ranked[0], ranked[at]) }
+}
+
 // Returns the reasons to leave the sample undated. If there are none, `ranked[0]` is its date.
 // `past_limit` is the best candidate that has more edits than the user allowed.
 pub fn doubts(ranked: [Candidate], min_overlap: Int, past_limit: Candidate?) -> List<Doubt> {
@@ -21,7 +31,7 @@ pub fn doubts(ranked: [Candidate], min_overlap: Int, past_limit: Candidate?) -> 
 
   claim result.has(:short_overlap) == (ranked[0].overlap < min_overlap)
   claim result.has(:weak_match) == (ranked[0].score < 150)
-  claim result.has(:near_tie) == any at in 1..ranked.size { is_near_tie(ranked[0], ranked[at]) }
+  claim result.has(:near_tie) == has_near_tie(ranked)
   claim result.has(:too_few_edits)
     == (past_limit is some(other) and other.score + 20 > ranked[0].score)
 
@@ -40,10 +50,7 @@ pub fn doubts(ranked: [Candidate], min_overlap: Int, past_limit: Candidate?) -> 
 }
 
 pub fn is_near_tie(best: Candidate, other: Candidate) -> Bool {
-  claim if best.score - other.score < 20 { result }
-  claim if best.score - other.score >= 20 {
-    result == (not is_variation(best, other) and 5 * other.score >= 3 * best.score)
-  }
+  claim result == nearly_ties(best, other)
 
   is_too_close(best, other)
     or (not is_variation(best, other) and 100 * other.score >= rival_percent * best.score)
@@ -54,6 +61,8 @@ fn is_too_close(best: Candidate, other: Candidate) -> Bool { best.score - other.
 // Whether two candidates start so near each other that their edits could bring them into step. They
 // may then owe their scores to the same marks, which doesn't make them rivals.
 fn is_variation(a: Candidate, b: Candidate) -> Bool {
+  claim result == a.placement.is_at_place_of(b.placement)
+
   edits = a.placement.edits.size + b.placement.edits.size
   (a.placement.first_year - b.placement.first_year).abs() <= edits
 }
@@ -61,8 +70,28 @@ fn is_variation(a: Candidate, b: Candidate) -> Bool {
 // Picks up to `size` candidates in order. Every good match has a crowd of variations with needless
 // edits, which would fill the list, so those are left out unless they're near ties with the best.
 pub fn shortlist(ranked: [Candidate], size: Size) -> List<Candidate> {
+  claim result.size <= size and every candidate in result { ranked.has(candidate) }
+  claim if size > 0 { result.first() == ranked.first() }
+
+  // The list is in order, and a near tie is never left off it if there's room for two.
+  claim if search.is_in_order(ranked) { search.is_in_order(result) }
+  claim if search.is_in_order(ranked) and size >= 2 and has_near_tie(ranked) {
+    result.size >= 2 and nearly_ties(result[0], result[1])
+  }
+
   var listed = List<Candidate>()
-  for candidate in ranked {
+  for at, candidate in ranked {
+    invariant every kept in listed { ranked[..at].has(kept) }
+    invariant if at > 0 { listed.first() == ranked.first() }
+    invariant if search.is_in_order(ranked) { search.is_in_order(listed) }
+    invariant if search.is_in_order(ranked) and has_near_tie(ranked) {
+      if listed.size >= 2 {
+        nearly_ties(listed[0], listed[1])
+      } else {
+        not has_near_tie(ranked[..at])
+      }
+    }
+
     if listed.size == size { break }
     if is_too_close(ranked[0], candidate)
         or not listed.any(better => is_variation(better, candidate)) {
