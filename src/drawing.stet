@@ -15,6 +15,7 @@ data Column { sample: Cell, master: Cell }
 // Draws every year from the sample's first ring to its last, in rows of `width` columns.
 pub fn draw(sample: Strip, master: Strip, placement: Placement, width: Int) -> Text {
   require width > 0
+  proved require placement.is_orderly(sample.heights.size)
 
   columns = line_up(sample, master, placement)
   margin = columns.map(column => max(label(column.sample).size, label(column.master).size)).max()

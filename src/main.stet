@@ -48,6 +48,29 @@ fn read_strips(options: Options) -> (Strip, Strip) {
 }
 
 fn main() -> u8 {
+  // An exit code of 0 or 1 is the verdict of a report, which was printed whole.
+  claim if result <= 1 {
+    any report.crossdate(_, _, _) returned answer {
+      (result == 0) == answer.is_dated and io.printed() == answer.text
+    }
+  }
+
+  // That report is on the user's own strips and settings.
+  claim before report.crossdate(sample, master, settings) {
+    any cli.read<Options>(_, _, _, _, _) returned options {
+      settings.max_edits == options.edits
+        and settings.min_overlap == options.min_overlap
+        and settings.top == options.top
+        and settings.width == options.width
+        and (any read_strip(file, role) returned strip {
+          file == options.sample and role == :sample and strip == sample
+        })
+        and (any read_strip(file, role) returned strip {
+          file == options.master and role == :master and strip == master
+        })
+    }
+  }
+
   options = cli.read<Options>("crossdate") catch e { return cli.report(e) }
   (sample, master) = read_strips(options) catch e {
     return io.report(exit_bad_input, "crossdate: {system.unquoted_line(e.message)}")

@@ -1,5 +1,5 @@
 // These tests run the real main on a simulated machine.
-import server/scenarios { CommandResult, run_command }
+import server/scenarios { CommandResult, run_command, write_file }
 
 const master: [u8] = embed "../examples/master.txt"
 const beam: [u8] = embed "../examples/beam.txt"
@@ -47,6 +47,24 @@ test "the splinter is too short, unless the user says otherwise" with scenarios 
     )
     expect run_command("splinter master --min-overlap 24").stdout
       .starts_with("Dated: 1717 to 1740.")
+  })
+}
+
+test "a near tie exits with 1, and lists both places" with scenarios {
+  with_examples(() => {
+    marks = "  |  ||    | |      |   |||  |     | | |\n"
+    row = "{"-".repeat(40)}\n{marks}"
+    write_file("twice", "1700 -\n\n{row}\n{row}")
+    run = run_command("- twice --top 1", input: row)
+    expect run.exit_code == 1
+    expect run.stdout.lines()[..6] == [
+      "Undated.",
+      "Near tie: the best two candidates score 390 and 390.",
+      "",
+      "Rank  First  Last  Score  Overlap  Supposing",
+      "   1   1701  1740    390       40  -",
+      "   2   1741  1780    390       40  -",
+    ]
   })
 }
 

@@ -13,7 +13,66 @@ pub data Settings { max_edits: search.EditLimit, min_overlap: Count, top: Count,
 
 pub data Report { is_dated: Bool, text: Text }
 
+// Whether none of README.md's four reasons to leave a sample undated applies.
+spec fn is_beyond_doubt(ranked: [Candidate], min_overlap: Int, past_limit: Candidate?) -> Bool {
+  ranked.first() is some(best)
+    and best.overlap >= min_overlap
+    and best.score >= 150
+    and not verdict.has_near_tie(ranked)
+    and (past_limit is not some(other) or other.score + 20 <= best.score)
+}
+
+// Whether a placement compares enough years, and leads every other way to date the sample by 20.
+spec fn is_safe_date(date: Placement, pair: Pair, settings: Settings) -> Bool {
+  pair.allows(date)
+    and pair.compared_years(date) >= settings.min_overlap
+    and every other: Placement {
+      size = pair.sample.size
+      is_other_date = other.first_year != date.first_year or other.end(size) != date.end(size)
+      is_in_reach = if other.edits.size <= settings.max_edits {
+        is_other_date
+      } else {
+        other.edits.size <= settings.max_edits + 3 and other.is_at_place_of(date)
+      }
+
+      if pair.allows(other) and is_in_reach { pair.fit(other) + 20 <= pair.fit(date) }
+    }
+}
+
+spec fn shows(text: Str, rank: Int, candidate: Candidate) -> Bool {
+  any section(number, drawn, _, _, _, _) returned lines {
+    number == rank and drawn == candidate and text.contains(lines)
+  }
+}
+
 pub fn crossdate(sample: Strip, master: Strip, settings: Settings) -> Report {
+  spec strips = Pair(sample, master)
+  spec found = search.rank(strips, settings.max_edits)
+  spec best = found[0]
+  claim result.is_dated == is_beyond_doubt(
+    found,
+    settings.min_overlap,
+    search.best_past_limit(strips, best, settings.max_edits),
+  )
+
+  // The text starts with the same verdict, and the date that it gives is the best candidate's.
+  claim if result.is_dated {
+    result.text.starts_with(date_line(best))
+  } else {
+    result.text.starts_with("Undated.\n")
+  }
+
+  // Nobody is given a date that rests on a short overlap or a near tie.
+  claim if result.is_dated { is_safe_date(best.placement, strips, settings) }
+
+  // The best candidate is always drawn, and so is a rival if there's a near tie.
+  claim shows(result.text, 1, best)
+  claim if verdict.has_near_tie(found) {
+    any rival in found {
+      verdict.nearly_ties(best, rival) and shows(result.text, 2, rival)
+    }
+  }
+
   pair = Pair(sample, master)
   ranked = search.rank(pair, settings.max_edits)
   past_limit = search.best_past_limit(pair, ranked[0], settings.max_edits)
@@ -37,20 +96,54 @@ pub fn crossdate(sample: Strip, master: Strip, settings: Settings) -> Report {
 
   text.add("\n{drawing.legend}\n")
   for at, candidate in listed {
-    text.add("\nCandidate {at + 1}: {dates(candidate)}\n")
-    text.add("{edit_details(pair, candidate.placement, sample.first_number)}\n")
-    text.add(drawing.draw(sample, master, candidate.placement, settings.width))
+    invariant if at >= 1 { shows(text, 1, listed[0]) }
+    invariant if at >= 2 { shows(text, 2, listed[1]) }
+
+    text.add(section(at + 1, candidate, pair, sample, master, settings.width))
   }
 
   Report { is_dated: doubts.is_empty(), text }
 }
 
-fn dated(pair: Pair, best: Candidate) -> Text {
+// A candidate's heading, its edits and its drawing.
+fn section(
+  rank: Int,
+  candidate: Candidate,
+  pair: Pair,
+  sample: Strip,
+  master: Strip,
+  width: Count,
+) -> Text {
+  // So the years in the heading are the first and last that are drawn.
+  proved require candidate.is_accurate(pair) and pair.sample.size == sample.heights.size
+
+  spec end = candidate.placement.end(sample.heights.size)
+  claim result.starts_with("\nCandidate {rank}: {candidate.placement.first_year} to {end}\n")
+  claim result.ends_with(drawing.draw(sample, master, candidate.placement, width))
+
+  var text = "\nCandidate {rank}: {dates(candidate)}\n"
+  text.add("{edit_details(pair, candidate.placement, sample.first_number)}\n")
+  text.add(drawing.draw(sample, master, candidate.placement, width))
+  text
+}
+
+fn date_line(best: Candidate) -> Text {
+  spec years = "{best.placement.first_year} to {best.last_year}"
+  claim if best.placement.edits.is_empty() {
+    result == "Dated: {years}.\n"
+  } else {
+    result == "Dated: {years}, supposing {edit_list(best.placement.edits)}.\n"
+  }
+
   edits = best.placement.edits
   var text = "Dated: {dates(best)}"
   if not edits.is_empty() { text.add(", supposing {edit_list(edits)}") }
   text.add(".\n")
+  text
+}
 
+fn dated(pair: Pair, best: Candidate) -> Text {
+  var text = date_line(best)
   (first, last) = pair.shared_years(best.placement)
   if first > best.placement.first_year { text.add(only_counted("before {first}")) }
   if last < best.last_year { text.add(only_counted("after {last}")) }
@@ -67,6 +160,8 @@ fn undated(
   past_limit: Candidate?,
   settings: Settings,
 ) -> Text {
+  claim result.starts_with("Undated.\n")
+
   best = listed[0]
   var text = "Undated.\n"
   for doubt in doubts {
