@@ -1,4 +1,5 @@
 import ./placement { Edit }
+import ./reader
 
 fn sample() -> Strip {
   Strip { first_number: 1, heights: [0, 2, 0, 1, 1, 0, 0, 1, 0, 0] }
@@ -47,29 +48,6 @@ type Height = Int where 0 <= it <= 3
 type Width = Int where 1 <= it <= 9
 type Wood = single(Height) | absent | twice(Height, Height)
 
-// Reads a drawing back as a person would, giving each column's two symbols and two heights.
-fn read_columns(drawn: Str) -> List<(Char, Int, Char, Int)> {
-  var columns = List<(Char, Int, Char, Int)>()
-  for block in drawn.split_text("\n\n") {
-    lines = block.lines()
-    at = lines.find_where(line => line.trim_chars(ascii_set(" |")) != "") else panic("no baseline")
-    [year, symbols, _] = lines[at + 1].words().list() else panic("no years")
-    left = lines[at + 1].bytes.skip(0, " ") + year.size + 1
-    for x in left..left + symbols.size {
-      columns.push(
-        (
-          Char(lines[at][x]),
-          lines[..at].count(line => line.get(x) == '|'),
-          Char(lines[at + 1][x]),
-          lines[at + 2..].count(line => line.get(x) == '|'),
-        )
-      )
-    }
-  }
-
-  columns
-}
-
 test "at any width, each ring is drawn once, over its own year" (
   years: List<(Wood, Height)>,
   first_year: i16,
@@ -104,5 +82,7 @@ test "at any width, each ring is drawn once, over its own year" (
     Placement { first_year, edits },
     width,
   )
-  expect read_columns(drawn) == expected
+  columns = reader.read_drawing(drawn, 1, first_year)
+  expect columns.map(seen => (seen.above, seen.ring_height, seen.below, seen.year_height))
+    == expected
 }

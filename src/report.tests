@@ -1,4 +1,6 @@
 import random
+import ./reader { Seen }
+import ./score
 
 // Forty rings, which don't resemble themselves at any other offset.
 const pattern: List<Size> = [
@@ -102,4 +104,95 @@ test "every edit in the ranking is also described and drawn" (sample: Heights, m
   doubled = drawings.count("Doubled ring")
   expect rows.count(" missing") == missing and rows.count(" doubled") == doubled
   expect drawings.count("M") == 2 * missing and drawings.count("D") == 3 * doubled
+}
+
+// Works out a candidate's row of the ranking from nothing but its drawing and the strips' scales.
+fn row_for(columns: [Seen], sample: Strip, master: Strip) -> Text {
+  ring_strengths = score.strengths(sample.heights)
+  year_strengths = score.strengths(master.heights)
+  var total = 0, overlap = 0, supposed = List<Text>()
+  for seen in columns {
+    if seen.below is '=' | '.' { continue }
+    if seen.above is 'M' | 'D' {
+      total -= 60
+      supposed.push("{seen.year} {if seen.above == 'M' { "missing" } else { "doubled" }}")
+    } else {
+      overlap += 1
+      total += score.points(
+        ring_strengths[seen.ring - sample.first_number],
+        year_strengths[seen.year - master.first_number],
+      )
+    }
+  }
+
+  supposing = if supposed.is_empty() { "-" } else { supposed.join(", ") }
+  "{columns[0].year} {columns[columns.size - 1].year} {total} {overlap} {supposing}"
+}
+
+// The lines that say where the drawing's edits are, up to any range of years.
+fn details_for(columns: [Seen]) -> List<Text> {
+  columns.filter_map(seen => {
+    if seen.above == 'M' {
+      "Missing ring: {seen.year} falls between rings {seen.ring} and {seen.ring + 1}"
+    } else if seen.below == '=' {
+      "Doubled ring: {seen.year} is both rings {seen.ring - 1} and {seen.ring}"
+    } else {
+      none
+    }
+  })
+}
+
+// Cuts 60 years from a master of 90, with up to three rings dropped or added, and now and then with
+// an end that the master doesn't cover.
+fn cut_sample(seed: u16) -> (List<Size>, List<Size>) {
+  var rng = random.new(seed), years = List<Size>()
+  for _ in 0..110 { years.push(pattern[rng.below(pattern.size)]) }
+  start = rng.below(50)
+  var rings = copy years[start..start + 60]
+  for _ in 0..rng.below(4) {
+    at = rng.below(rings.size)
+    if rng.below(2) == 0 { _ = rings.remove(at) } else { rings.insert(at, rng.below(3)) }
+  }
+
+  (rings, copy years[10..100])
+}
+
+type FewEdits = Int where 0 <= it <= 3
+type Top = Int where 1 <= it <= 4
+type Width = Int where 1 <= it <= 70
+
+test "the verdict, the ranking and each description agree with what's drawn" (
+  seed: u16,
+  first_ring: i8,
+  first_year: i16,
+  max_edits: FewEdits,
+  top: Top,
+  width: Width,
+) {
+  set_time_limit(120s)
+  (rings, years) = cut_sample(seed)
+  sample = Strip { first_number: first_ring, heights: rings }
+  master = Strip { first_number: first_year, heights: years }
+  report = crossdate(sample, master, Settings { max_edits, min_overlap: 30, top, width })
+
+  parts = report.text.split_text("\nCandidate ").list()
+  rows = parts[0].lines().filter(line => line.starts_with("   ")).map(line => line.words().list())
+  expect rows.size == parts.size - 1
+  expect rows.size == if report.text.contains("Near tie:") { max(top, 2) } else { top }
+
+  for at, row in rows {
+    (description, some(drawn)) = parts[at + 1].cut_text("\n\n") else panic("no drawing")
+    columns = reader.read_drawing(drawn, first_ring, row[1].to_int() else panic("no first year"))
+    expect columns.filter(seen => seen.above != 'M').map(seen => Size(seen.ring_height)) == rings
+    expect row.join(" ") == "{at + 1} {row_for(columns, sample, master)}"
+
+    lines = description.lines().map(line => "{line.cut_text(" (").0.trim_suffix(".")}")
+    expect lines[0] == "{at + 1}: {row[1]} to {row[2]}"
+    expect lines[1..] == details_for(columns)
+  }
+
+  best = rows[0]
+  supposing = if best[5] == "-" { "" } else { ", supposing {best[5..].join(" ")}" }
+  expect report.text.lines()[0]
+    == if report.is_dated { "Dated: {best[1]} to {best[2]}{supposing}." } else { "Undated." }
 }
