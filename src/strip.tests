@@ -48,6 +48,42 @@ test "a strip reads the same however it's wrapped" (
     == Strip { first_number, heights }
 }
 
+type Columns = List<(Height, Bool)> where 1 <= it.size <= 12
+type Few = Int where 0 <= it <= 3
+
+// A column is a height, and whether it's typed as a +.
+data TypedRow { columns: Columns, indent: Few, has_first: Bool, has_last: Bool, extra_blanks: Few }
+
+fn TypedRow.text(self, number: Int, direction: Direction) -> Text {
+  left = " ".repeat(@indent) + if @has_first { "{number} " } else { "" }
+  right = if @has_last { " {number + @columns.size - 1}" } else { "" }
+  baseline = @columns.map(((_, is_plus)) => if is_plus { "+" } else { "-" }).join("")
+  var lines: List<Text> = [left + baseline + right]
+  for level in 1..=4 {
+    strokes = @columns.map(((height, _)) => if height >= level { "|" } else { " " }).join("")
+    if not strokes.is_blank() { lines.push(" ".repeat(left.size) + strokes.trim_end()) }
+  }
+
+  if direction == :up { lines.reverse() }
+  lines.join("\n") + "\n".repeat(2 + @extra_blanks)
+}
+
+test "each row may have its own length, indent and labels" (
+  first: TypedRow,
+  rest: List<TypedRow>,
+  label: i16,
+  direction: Direction,
+) {
+  first_number: Int = if first.has_first { label } else { 1 }
+  var text = "", heights = List<Size>()
+  for typed in [first] + rest {
+    text.add(typed.text(first_number + heights.size, direction))
+    for (height, _) in typed.columns { heights.push(height) }
+  }
+
+  expect read(text, :sample) == Strip { first_number, heights }
+}
+
 test "line endings, trailing blanks and comments change nothing" {
   text = "\u{feff}\r\n |  \t\r\n  # inside a row\r\n--- \r\n \r\n\r\n|\r\n-"
   expect read(text, :sample).heights == [0, 1, 0, 1]
