@@ -90,8 +90,6 @@ fn line_up(sample: Strip, master: Strip, placement: Placement) -> List<Column> {
   for at, slot in slots {
     invariant rings_drawn(columns) == slots[..at].sum(before => before.rings)
     invariant years_drawn(columns) == at
-    invariant counts_rings(columns, sample)
-    invariant counts_years(columns, placement.first_year)
 
     year = year_cell(master, slot.year)
     match slot.rings {

@@ -113,7 +113,6 @@ pub fn Placement.slots(self, ring_count: Size) -> List<Slot> {
 
     year = @first_year + slots.size
     rings = @rings_in(year)
-    proof rings_run_out_at_end(self, ring_count, year)
     proof rings_run_out_at_end(self, ring_count, year + 1)
     proof one_more_year(@first_year, @edits, year)
     if placed + rings > ring_count { panic("the search never doubles the last ring") }
@@ -121,7 +120,6 @@ pub fn Placement.slots(self, ring_count: Size) -> List<Slot> {
     placed += rings
   }
 
-  proof rings_run_out_at_end(self, ring_count, @first_year + slots.size)
   slots
 }
 

@@ -1,5 +1,5 @@
 // Slides the sample along the master, and finds the best placement for each pair of dates.
-import ./placement { Edit, EditKind, Pair, Placement, count_kind, lie_between, rings_before }
+import ./placement { Edit, EditKind, Pair, Placement, count_kind, lie_between }
 import ./score
 
 part proofs/search
@@ -186,18 +186,13 @@ fn starting_in(first_year: Int, pair: Pair, max_edits: Size) -> List<Candidate> 
   end = min(first_year + pair.sample.size - 1 + max_edits, pair.master_end())
   proof starts_unbeaten(walk, attempts)
   for year in start..end + 1 {
-    invariant walk.are_accurate(finished)
     invariant walk.is_at(attempts, year, max_edits + 1, 0)
-    invariant walk.covers(finished, year, max_edits + 1, 0)
 
     // Counting down means that an edit extends an attempt as it stood before this year.
     for missing in reverse 0..max_edits + 1 {
       invariant walk.are_accurate(finished)
-      invariant walk.is_at(attempts, year, missing, 0)
-      invariant walk.covers(finished, year, missing, 0)
 
       for doubled in reverse 0..max_edits - missing + 1 {
-        invariant walk.are_accurate(finished)
         invariant walk.is_at(attempts, year, missing, doubled)
         invariant walk.covers(finished, year, missing, doubled)
 

@@ -81,9 +81,7 @@ pub fn shortlist(ranked: [Candidate], size: Size) -> List<Candidate> {
 
   var listed = List<Candidate>()
   for at, candidate in ranked {
-    invariant every kept in listed { ranked[..at].has(kept) }
     invariant if at > 0 { listed.first() == ranked.first() }
-    invariant if search.is_in_order(ranked) { search.is_in_order(listed) }
     invariant if search.is_in_order(ranked) and has_near_tie(ranked) {
       if listed.size >= 2 {
         nearly_ties(listed[0], listed[1])

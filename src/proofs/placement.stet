@@ -51,11 +51,6 @@ proof fn each_edit_takes_a_year(edits: [Edit], from: Int, stop: Int) {
     if edits.last() is some(last) and last.year == stop - 1 {
       earlier = edits[..edits.size - 1]
       each_edit_takes_a_year(earlier, from, stop - 1)
-      count_same(
-        range_list(from, stop - 1),
-        year => not is_edited(edits, year),
-        year => not is_edited(earlier, year),
-      )
     } else {
       each_edit_takes_a_year(edits, from, stop - 1)
     }

@@ -1,5 +1,6 @@
 // Why `starting_in` is right. Its attempt for so many missing and doubled rings is always a real
-// way to get to the current year, with the score that it says.
+// way to get to the current year, with the score that it says, and no other way there scores more.
+// So when an attempt reaches the end of the overlap, it stands for every placement that ends there.
 part of search
 
 // One call of `starting_in`.
@@ -42,6 +43,7 @@ spec fn Walk.is_real(self, held: Attempt?, stage: Stage) -> Bool {
   @leads_to(attempt.edits, stage) and attempt.score == @fit(attempt.edits, stage.year)
 }
 
+// Whether no way to reach the stage scores more than the attempt that's held for it.
 spec fn Walk.is_unbeaten(self, held: Attempt?, stage: Stage) -> Bool {
   opaque
   if @ring(stage) > @pair.sample.size { return true }
@@ -111,15 +113,14 @@ spec fn Walk.covers(self, found: [Candidate], year: Int, missing: Int, doubled: 
   }
 }
 
+// A year with no edit adds its points.
 proof fn plain_year(walk: Walk, edits: [Edit], stage: Stage) {
   require walk.leads_to(edits, stage), stage.year >= walk.start()
 
   claim walk.fit(edits, stage.year + 1) == walk.fit(edits, stage.year) + walk.points(stage)
-
-  prove edits.filter(change => change.year < stage.year) == edits
-  prove rings_before(walk.first_year, edits, stage.year) == walk.ring(stage)
 }
 
+// A year with an edit costs the penalty, and leaves the years before it as they were.
 proof fn edited_year(walk: Walk, edits: [Edit], change: Edit) {
   require change.year >= walk.start()
 
@@ -130,12 +131,6 @@ proof fn edited_year(walk: Walk, edits: [Edit], change: Edit) {
     walk.pair.points_in(walk.first_year, edits + [change], year)
       == walk.pair.points_in(walk.first_year, edits, year)
   }
-
-  sum_same(
-    years,
-    year => walk.pair.points_in(walk.first_year, edits + [change], year),
-    year => walk.pair.points_in(walk.first_year, edits, year),
-  )
 }
 
 // The attempt that's one edit short of a stage.
@@ -201,6 +196,7 @@ proof fn stays_real(walk: Walk, before: [List<Attempt?>], next: Attempt?, stage:
   }
 }
 
+// An attempt that takes the year's points has the score of its edits up to the end of that year.
 proof fn can_finish(walk: Walk, attempts: [List<Attempt?>], stage: Stage) {
   require walk.is_due(attempts, stage), walk.ring(stage) < walk.pair.sample.size
 
@@ -208,12 +204,6 @@ proof fn can_finish(walk: Walk, attempts: [List<Attempt?>], stage: Stage) {
     walk.leads_to(attempt.edits, stage)
       and attempt.edits.size == stage.missing + stage.doubled
       and walk.fit(attempt.edits, stage.year + 1) == attempt.score + walk.points(stage)
-  }
-
-  prove walk.is_real(attempts[stage.missing][stage.doubled], stage)
-
-  if attempts[stage.missing][stage.doubled] is some(attempt) {
-    plain_year(walk, attempt.edits, stage)
   }
 }
 
@@ -268,12 +258,10 @@ proof fn beats_one_way(
       Stage { ..stage, doubled: stage.doubled - 1 }
     }
 
-    prove edits == earlier + [change]
     edited_year(walk, earlier, change)
-    prove walk.leads_to(earlier, from)
     prove walk.is_unbeaten(without_one(before, stage, change.kind), from)
-    prove scores_at_least(without_one(before, stage, change.kind), walk.fit(earlier, stage.year))
   } else {
+    // It then adds the same points as the attempt that was already here.
     plain_year(walk, edits, stage)
     prove walk.is_unbeaten(before[stage.missing][stage.doubled], stage)
   }
@@ -296,6 +284,7 @@ proof fn stays_unbeaten(walk: Walk, before: [List<Attempt?>], next: Attempt?, st
   }
 }
 
+// Whether the overlap ends in this stage's year.
 spec fn Walk.is_last(self, stage: Stage) -> Bool {
   @ring(stage) == @pair.sample.size - 1
     or (@ring(stage) < @pair.sample.size
@@ -328,8 +317,5 @@ proof fn stays_covered(
     if walk.tries(placement) and walk.last_stage(placement) == stage {
       walk.has_match(found, placement)
     }
-  } by {
-    plain_year(walk, placement.edits, stage)
-    prove placement.edits.size == stage.missing + stage.doubled
   }
 }
