@@ -63,11 +63,7 @@ data Attempt { score: Int, edits: List<Edit> }
 // can be evidence for it.
 pub fn rank(pair: Pair, max_edits: EditLimit) -> List<Candidate> {
   claim every at in 1..result.size { result[at - 1].score >= result[at].score }
-  claim every at, later in result {
-    every earlier in 0..at { result[earlier].outranks(later) }
-  }
-
-  claim have_different_dates(result)
+  claim is_in_order(result) and have_different_dates(result)
   claim every candidate in result {
     candidate.is_accurate(pair) and candidate.placement.edits.size <= max_edits
   }
