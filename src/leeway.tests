@@ -10,6 +10,12 @@ test "an edit may be anywhere in a run of empty years" {
   expect leeway([0, 20, 0, 0, 0, 0, 20, 0], [0, 20, 0, 0, 0, 20, 0], 3, :doubled) == (2, 4)
 }
 
+test "the run may be a long one" {
+  quiet = List.filled(200, Size(0))
+  year = each(1, 100, 201)
+  expect leeway([20] + quiet + [20], [20, 0] + quiet + [20], year, :missing) == (1, 201)
+}
+
 test "a strong mark on the master pins a missing ring down, and a weak one doesn't" {
   expect leeway([0, 20, 0, 0, 20, 0], [0, 20, 0, 20, 0, 20, 0], 3, :missing) == (3, 3)
   expect leeway([0, 20, 0, 0, 20, 0], [0, 20, 0, 19, 0, 20, 0], 3, :missing) == (2, 4)

@@ -68,6 +68,17 @@ test "a near tie exits with 1, and lists both places" with scenarios {
   })
 }
 
+test "the defaults are those in README.md" with scenarios {
+  with_examples(() => {
+    help = run_command("--help")
+    expect help.exit_code == 0
+    for (option, value) in [("--edits", 2), ("--min-overlap", 30), ("--top", 3), ("--width", 60)] {
+      expect help.stdout.lines()
+        .any(line => line.contains(option) and line.ends_with("({value} by default)"))
+    }
+  })
+}
+
 test "bad input is refused, and nothing is printed" with scenarios {
   with_examples(() => {
     expect run_command("lost master") == refusal("lost: no such file or folder")

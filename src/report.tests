@@ -38,6 +38,15 @@ test "near ties that don't fit in the list are mentioned" {
   expect not answer(pattern, thrice).text.contains("more near ties")
 }
 
+test "a candidate that's only close to the rival isn't one more near tie" {
+  master =
+    pattern + pattern[..32] + List.filled(8, Size(0)) + pattern[..24] + List.filled(16, Size(0))
+  three = answer(pattern, master).text.lines()
+  expect three[1] == "Near tie: the best two candidates score 375 and 259."
+  expect three[6] == "   3   1780  1819    203       40  -"
+  expect not answer(pattern, master, Settings { ..usual, top: 2 }).text.contains("more near ties")
+}
+
 test "strips with no marks are undated" {
   blank = List.filled(40, Size(0))
   expect not answer(blank, pattern).is_dated
@@ -58,6 +67,13 @@ test "rings that the master doesn't cover are pointed out" {
   ]
 }
 
+test "so are those at just one end" {
+  expect answer([0] + pattern, pattern).text.lines()[1..3]
+    == ["The rings before 1700 lie outside the master, so they're only counted.", ""]
+  expect answer(pattern + [0], pattern).text.lines()[1..3]
+    == ["The rings after 1739 lie outside the master, so they're only counted.", ""]
+}
+
 test "a date may use every edit that's allowed" {
   report = answer(pattern[..18] + pattern[19..], pattern, Settings { ..usual, max_edits: 1 })
   expect report.text.starts_with("Dated: 1700 to 1739, supposing 1718 missing.\n\n")
@@ -72,8 +88,12 @@ test "a sample that needs more edits than are allowed is undated, and not a year
   expect report.text.starts_with(
     "Undated.\nToo few edits: with 3 missing or doubled rings, 1700 to 1845 would"
   )
-  expect answer(sample, master, Settings { ..usual, max_edits: 3 }).text
-    .starts_with("Dated: 1700 to 1845,")
+
+  // Raising the limit gives the score that was promised.
+  raised = answer(sample, master, Settings { ..usual, max_edits: 3 }).text
+  expect raised.starts_with("Dated: 1700 to 1845,")
+  total = raised.lines()[3].words().list()[3]
+  expect report.text.lines()[1].ends_with("would score {total}. Raise --edits.")
 }
 
 test "each edit is located by its year and its ring numbers" {
@@ -86,6 +106,13 @@ test "each edit is located by its year and its ring numbers" {
     Missing ring: 1718 falls between rings 18 and 19 (the year could be from 1712 to 1721).
     Doubled ring: 1755 is both rings 55 and 56 (the year could be from 1753 to 1755).
     """)
+}
+
+test "an edit that could be in either of two years has its range shown" {
+  master = pattern + [3, 0, 0, 3] + pattern.reversed()
+  expect answer(master[..41] + master[42..], master).text.contains(
+    "Missing ring: 1741 falls between rings 41 and 42 (the year could be from 1741 to 1742).\n"
+  )
 }
 
 type Height = Int where 0 <= it <= 3
@@ -192,6 +219,16 @@ test "the verdict, the ranking and each description agree with what's drawn" (
   }
 
   best = rows[0]
+  for reason in parts[0].lines() {
+    if reason.starts_with("Short overlap") {
+      expect reason.contains("compares {best[4]} year") and reason.ends_with("needs 30.")
+    } else if reason.starts_with("Weak match") {
+      expect reason.ends_with("scores {best[3]}, and a date needs 150.")
+    } else if reason.starts_with("Near tie") {
+      expect reason.ends_with("score {best[3]} and {rows[1][3]}.")
+    }
+  }
+
   supposing = if best[5] == "-" { "" } else { ", supposing {best[5..].join(" ")}" }
   expect report.text.lines()[0]
     == if report.is_dated { "Dated: {best[1]} to {best[2]}{supposing}." } else { "Undated." }

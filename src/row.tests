@@ -49,6 +49,8 @@ test "a stroke that has slipped is refused" {
     == "line 2, column 3: this stroke is beyond the end of its baseline"
   expect complaint([" |", "|", "---"]) == "line 1, column 2: this stroke doesn't reach its baseline"
   expect complaint(["---", "|", " |"]) == "line 3, column 2: this stroke doesn't reach its baseline"
+  expect complaint(["---", "||", "|", "||"])
+    == "line 4, column 2: this stroke doesn't reach its baseline"
 }
 
 test "a character whose column is in doubt is refused" {

@@ -103,6 +103,7 @@ test "a label catches a column that was dropped or added" {
 
 test "rows can't point different ways" {
   expect complaint("|\n--\n\n--\n\n--\n |", :sample).starts_with("line 6: this row's strokes point")
+  expect complaint("--\n|\n\n |\n--", :sample).starts_with("line 5: this row's strokes point")
 }
 
 expect complaint("---\n\n1703 ---", :master).starts_with("line 1: a master's first baseline needs")
