@@ -5,6 +5,11 @@
   within 10 years of an end seldom earns its penalty back, so about half of such samples are "Dated"
   with that end a year off (see the table in README.md). The owner asked to leave the scoring as it
   is, and the output gives no warning.
+- **Is the same sample, slid by one year, a rival?** Where marks come in long runs, it can get 60% of
+  the best score, and with `--edits 0` that's a near tie. With two edits, a missing and a doubled
+  ring give those dates a higher score, which makes their candidate one at the same place as the
+  best. So allowing more edits can turn "Undated" into "Dated". That follows from the rules below,
+  and has been left as it is.
 - **What do typed strips look like?** The spec gives no format. README.md describes the one that was
   chosen, in which a baseline has one character for each ring.
 - **How short is a short overlap, and how near is a near tie?** The spec gives no numbers. Those in

@@ -55,7 +55,13 @@ fn main() -> u8 {
     }
   }
 
-  // That report is on the user's own strips and settings.
+  // Any other code means that something failed.
+  claim if result > 1 {
+    (result == 2 and (cli.read failed _ or read_strips failed _))
+      or (result == 3 and io.with_stdout failed _)
+  }
+
+  // The report is on the user's own strips and settings.
   claim before report.crossdate(sample, master, settings) {
     any cli.read<Options>(_, _, _, _, _) returned options {
       settings.max_edits == options.edits

@@ -47,6 +47,17 @@ test "a candidate that's only close to the rival isn't one more near tie" {
   expect not answer(pattern, master, Settings { ..usual, top: 2 }).text.contains("more near ties")
 }
 
+// NOTES.md has an open question about this.
+test "a rival one year away doesn't count once edits give its dates a higher score" {
+  var runs = List<Size>()
+  for gap in [2, 5, 3, 7, 4] { runs += List.filled(gap, Size(0)) + List.filled(5, Size(1)) }
+  sample = runs + [0, 0, 0]
+  master = [0, 0] + sample + [0, 0]
+  expect answer(sample, master, Settings { ..usual, max_edits: 0 }).text
+    .starts_with("Undated.\nNear tie: the best two candidates score 750 and 500.\n")
+  expect answer(sample, master).text.starts_with("Dated: 1702 to 1750.\n")
+}
+
 test "strips with no marks are undated" {
   blank = List.filled(40, Size(0))
   expect not answer(blank, pattern).is_dated
