@@ -180,7 +180,6 @@ fn starting_in(first_year: Int, pair: Pair, max_edits: Size) -> List<Candidate> 
 
   start = max(first_year, pair.master_start)
   end = min(first_year + pair.sample.size - 1 + max_edits, pair.master_end())
-  proof starts_unbeaten(walk, attempts)
   for year in start..end + 1 {
     invariant walk.is_at(attempts, year, max_edits + 1, 0)
 
@@ -190,6 +189,8 @@ fn starting_in(first_year: Int, pair: Pair, max_edits: Size) -> List<Candidate> 
 
       for doubled in reverse 0..max_edits - missing + 1 {
         invariant walk.is_at(attempts, year, missing, doubled)
+
+        // Every placement whose overlap has ended by now has a candidate that's as good.
         invariant walk.covers(finished, year, missing, doubled)
 
         spec finished_before = finished

@@ -207,20 +207,6 @@ proof fn can_finish(walk: Walk, attempts: [List<Attempt?>], stage: Stage) {
   }
 }
 
-proof fn starts_unbeaten(walk: Walk, attempts: [List<Attempt?>]) {
-  require attempt_at(attempts, 0, 0) is some(attempt) and attempt.score == 0
-
-  claim every m in 0..walk.max_edits + 1 {
-    every d in 0..walk.max_edits - m + 1 {
-      walk.is_unbeaten(attempt_at(attempts, m, d), Stage {
-        year: walk.start(),
-        missing: m,
-        doubled: d,
-      })
-    }
-  }
-}
-
 // Whether an attempt scores as much as any step from those before the year.
 spec fn Walk.is_best_step(self, before: [List<Attempt?>], next: Attempt?, stage: Stage) -> Bool {
   (attempt_at(before, stage.missing, stage.doubled) is not some(held)
