@@ -197,21 +197,22 @@ fn cut_sample(seed: u16) -> (List<Size>, List<Size>) {
 
 type FewEdits = Int where 0 <= it <= 3
 type Top = Int where 1 <= it <= 4
-type Width = Int where 1 <= it <= 70
+type Years = Int where 1 <= it <= 70
 
 test "the verdict, the ranking and each description agree with what's drawn" (
   seed: u16,
   first_ring: i8,
   first_year: i16,
   max_edits: FewEdits,
+  min_overlap: Years,
   top: Top,
-  width: Width,
+  width: Years,
 ) {
   set_time_limit(120s)
   (rings, years) = cut_sample(seed)
   sample = Strip { first_number: first_ring, heights: rings }
   master = Strip { first_number: first_year, heights: years }
-  report = crossdate(sample, master, Settings { max_edits, min_overlap: 30, top, width })
+  report = crossdate(sample, master, Settings { max_edits, min_overlap, top, width })
 
   parts = report.text.split_text("\nCandidate ").list()
   rows = parts[0].lines().filter(line => line.starts_with("   ")).map(line => line.words().list())
@@ -232,7 +233,7 @@ test "the verdict, the ranking and each description agree with what's drawn" (
   best = rows[0]
   for reason in parts[0].lines() {
     if reason.starts_with("Short overlap") {
-      expect reason.contains("compares {best[4]} year") and reason.ends_with("needs 30.")
+      expect reason.contains("compares {best[4]} year") and reason.ends_with("needs {min_overlap}.")
     } else if reason.starts_with("Weak match") {
       expect reason.ends_with("scores {best[3]}, and a date needs 150.")
     } else if reason.starts_with("Near tie") {
