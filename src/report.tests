@@ -47,15 +47,21 @@ test "a candidate that's only close to the rival isn't one more near tie" {
   expect not answer(pattern, master, Settings { ..usual, top: 2 }).text.contains("more near ties")
 }
 
-// NOTES.md has an open question about this.
-test "a rival one year away doesn't count once edits give its dates a higher score" {
+// With two edits, the rivals' dates score more by copying most of the best candidate.
+test "a rival one year away is a near tie, even if edits give its dates a higher score" {
   var runs = List<Size>()
   for gap in [2, 5, 3, 7, 4] { runs += List.filled(gap, Size(0)) + List.filled(5, Size(1)) }
   sample = runs + [0, 0, 0]
-  master = [0, 0] + sample + [0, 0]
-  expect answer(sample, master, Settings { ..usual, max_edits: 0 }).text
-    .starts_with("Undated.\nNear tie: the best two candidates score 750 and 500.\n")
-  expect answer(sample, master).text.starts_with("Dated: 1702 to 1750.\n")
+  report = answer(sample, [0, 0] + sample + [0, 0], Settings { ..usual, max_edits: each(0, 2, 20) })
+  expect report.text.lines()[..7] == [
+    "Undated.",
+    "Near tie: the best two candidates score 750 and 500.",
+    "",
+    "Rank  First  Last  Score  Overlap  Supposing",
+    "   1   1702  1750    750       49  -",
+    "   2   1701  1749    500       49  -",
+    "   3   1703  1751    500       49  -",
+  ]
 }
 
 test "strips with no marks are undated" {
