@@ -39,6 +39,15 @@ spec fn is_safe_date(date: Placement, pair: Pair, settings: Settings) -> Bool {
     }
 }
 
+// Whether every way to put the sample at another place on the master gets under 60% of its score.
+spec fn has_no_rival(date: Placement, pair: Pair, max_edits: Int) -> Bool {
+  every other: Placement {
+    if pair.allows(other) and other.edits.size <= max_edits and not other.is_at_place_of(date) {
+      5 * pair.fit(other) < 3 * pair.fit(date)
+    }
+  }
+}
+
 spec fn shows(text: Str, rank: Int, candidate: Candidate) -> Bool {
   any section(number, drawn, _, _, _, _) returned lines {
     number == rank and drawn == candidate and text.contains(lines)
@@ -64,6 +73,7 @@ pub fn crossdate(sample: Strip, master: Strip, settings: Settings) -> Report {
 
   // Nobody is given a date that rests on a short overlap or a near tie.
   claim if result.is_dated { is_safe_date(best.placement, strips, settings) }
+  claim if result.is_dated { has_no_rival(best.placement, strips, settings.max_edits) }
 
   // The best candidate is always drawn, and so is a rival if there's a near tie.
   claim shows(result.text, 1, best)
