@@ -5,11 +5,6 @@
   within 10 years of an end seldom earns its penalty back, so about half of such samples are "Dated"
   with that end a year off (see the table in README.md). The owner asked to leave the scoring as it
   is, and the output gives no warning.
-- **Is the same sample, slid by one year, a rival?** Where marks come in long runs, it can get 60% of
-  the best score, and with `--edits 0` that's a near tie. With two edits, a missing and a doubled
-  ring give those dates a higher score, which makes their candidate one at the same place as the
-  best. So allowing more edits can turn "Undated" into "Dated". That follows from the rules below,
-  and has been left as it is.
 - **What do typed strips look like?** The spec gives no format. README.md describes the one that was
   chosen, in which a baseline has one character for each ring.
 - **How short is a short overlap, and how near is a near tie?** The spec gives no numbers. Those in
@@ -34,7 +29,10 @@
 - A strip that could be misread is refused, with its line number, and is never guessed at.
 - A missing or doubled ring is only supposed strictly inside the overlap, and one to a year. Rings
   outside the master are dated by counting, and a dated verdict says so.
-- There's one candidate for each pair of first and last years: the best way to get those dates.
+- There's one candidate for each pair of first and last years: the best way to get those dates. If
+  that way is at the best candidate's place and is no near tie, but one with fewer edits is a near
+  tie at another place, then that one is the candidate. So raising `--edits` never hides a rival to
+  the same best candidate.
 - Equal scores are ranked by fewer edits, then the longer overlap, then the earlier dates.
 - Two candidates are at the same place on the master if their first years differ by no more than the
   number of edits that they have between them. One that's at the same place as a better one in the

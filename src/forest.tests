@@ -75,7 +75,7 @@ fn date_forest(tree: Tree) -> Tally {
     widths = grow(tree, climate[start..start + sample_years], edit rng)
 
     pair = Pair(plot(widths, 4, 1), plot(climate, 5, 0))
-    ranked = search.rank(pair, 2)
+    ranked = verdict.candidates(pair, 2)
     error = max(
       (ranked[0].placement.first_year - start).abs(),
       (ranked[0].last_year - (start + sample_years - 1)).abs(),

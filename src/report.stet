@@ -56,7 +56,7 @@ spec fn shows(text: Str, rank: Int, candidate: Candidate) -> Bool {
 
 pub fn crossdate(sample: Strip, master: Strip, settings: Settings) -> Report {
   spec strips = Pair(sample, master)
-  spec found = search.rank(strips, settings.max_edits)
+  spec found = verdict.candidates(strips, settings.max_edits)
   spec best = found[0]
   claim result.is_dated == is_beyond_doubt(
     found,
@@ -84,7 +84,7 @@ pub fn crossdate(sample: Strip, master: Strip, settings: Settings) -> Report {
   }
 
   pair = Pair(sample, master)
-  ranked = search.rank(pair, settings.max_edits)
+  ranked = verdict.candidates(pair, settings.max_edits)
   past_limit = search.best_past_limit(pair, ranked[0], settings.max_edits)
   doubts = verdict.doubts(ranked, settings.min_overlap, past_limit)
 

@@ -97,8 +97,7 @@ pub fn rank(pair: Pair, max_edits: EditLimit) -> List<Candidate> {
     candidates.append(best_for_each_last_year(starting_in(first_year, pair, max_edits)))
   }
 
-  candidates.sort_by(candidate => candidate.rank_key())
-  candidates
+  sorted_by_rank(candidates)
 }
 
 // A sample that needs more edits than the limit still has a clear best candidate, whose dates are a
@@ -118,28 +117,62 @@ pub fn best_past_limit(pair: Pair, best: Candidate, max_edits: EditLimit) -> Can
     }
   }
 
-  reach = 2 * max_edits + spare_edits
-  var candidates = List<Candidate>()
-  for first_year in best.placement.first_year - reach..best.placement.first_year + reach + 1 {
-    invariant every other: Placement {
-      if pair.allows(other)
-          and other.edits.size <= max_edits + 3
-          and best.placement.first_year - reach <= other.first_year < first_year {
-        any found in candidates {
-          found.score >= pair.fit(other) and found.placement.edits.size == other.edits.size
-        }
-      }
-    }
-
-    candidates.append(starting_in(first_year, pair, max_edits + spare_edits))
-  }
-
+  var candidates = around(best, 2 * max_edits + spare_edits, pair, max_edits + spare_edits)
   candidates.retain(candidate => candidate.placement.edits.size > max_edits)
   candidates.min_by(candidate => candidate.rank_key())
 }
 
+// Returns the best way to get each pair of dates with each number of edits, for the first years
+// that are within `reach` of the best candidate's.
+pub fn around(best: Candidate, reach: Size, pair: Pair, max_edits: Size) -> List<Candidate> {
+  claim every found in result {
+    found.is_accurate(pair) and found.placement.edits.size <= max_edits
+  }
+
+  claim every other: Placement {
+    if pair.allows(other)
+        and other.edits.size <= max_edits
+        and best.placement.first_year - reach <= other.first_year
+        and other.first_year <= best.placement.first_year + reach {
+      any found in result {
+        found.stands_for(other, pair) and found.placement.edits.size == other.edits.size
+      }
+    }
+  }
+
+  var candidates = List<Candidate>()
+  for first_year in best.placement.first_year - reach..best.placement.first_year + reach + 1 {
+    invariant every other: Placement {
+      if pair.allows(other)
+          and other.edits.size <= max_edits
+          and best.placement.first_year - reach <= other.first_year < first_year {
+        any found in candidates {
+          found.stands_for(other, pair) and found.placement.edits.size == other.edits.size
+        }
+      }
+    }
+
+    candidates.append(starting_in(first_year, pair, max_edits))
+  }
+
+  candidates
+}
+
+pub fn sorted_by_rank(take candidates: List<Candidate>) -> List<Candidate> {
+  proved require have_different_dates(candidates)
+  claim is_in_order(result) and have_different_dates(result)
+  claim is_permutation(result, old candidates)
+
+  candidates.sort_by(candidate => candidate.rank_key())
+  candidates
+}
+
+pub fn Candidate.has_dates_of(self, other: Candidate) -> Bool {
+  @placement.first_year == other.placement.first_year and @last_year == other.last_year
+}
+
 // Of two equal scores, the one that supposes less comes first, and then the one that compares more.
-fn Candidate.rank_key(self) -> (Int, Int, Int, Int, Int) {
+pub fn Candidate.rank_key(self) -> (Int, Int, Int, Int, Int) {
   (-@score, @placement.edits.size, -@overlap, @placement.first_year, @last_year)
 }
 

@@ -1,5 +1,6 @@
 // Decides whether the best candidate can be given as a date, and which others are worth a look.
-import ./search { Candidate }
+import ./placement { Pair, Placement }
+import ./search { Candidate, EditLimit }
 
 // About five matched marks of average strength, with nothing against them.
 pub const min_score = 150
@@ -22,6 +23,68 @@ pub spec fn nearly_ties(best: Candidate, other: Candidate) -> Bool {
 
 pub spec fn has_near_tie(ranked: [Candidate]) -> Bool {
   any at in 1..ranked.size { nearly_ties(ranked[0], ranked[at]) }
+}
+
+// Ranks the candidates that a verdict rests on, with one for each pair of dates.
+//
+// The best way to get a rival's dates may be to copy the best candidate, with an edit near each
+// end. That's at the same place and ties with nothing, so the rival is listed in its stead.
+pub fn candidates(pair: Pair, max_edits: EditLimit) -> List<Candidate> {
+  spec found = search.rank(pair, max_edits)
+  claim result.first() == found.first()
+  claim search.is_in_order(result) and search.have_different_dates(result)
+  claim every candidate in result {
+    candidate.is_accurate(pair) and candidate.placement.edits.size <= max_edits
+  }
+
+  // No near tie is lost, whichever way it's reached.
+  claim if has_near_tie(found) { has_near_tie(result) }
+  claim every other: Placement {
+    if pair.allows(other)
+        and other.edits.size <= max_edits
+        and not other.is_at_place_of(result[0].placement)
+        and 5 * pair.fit(other) >= 3 * result[0].score {
+      has_near_tie(result)
+    }
+  }
+
+  ranked = search.rank(pair, max_edits)
+  best = ranked[0]
+  rivals =
+    search.around(best, 2 * max_edits, pair, max_edits).filter(other => is_near_tie(best, other))
+  listed = ranked.map(candidate => or_hidden_rival(candidate, best, rivals))
+  prove listed[0] == best
+  prove search.have_different_dates(listed)
+  prove every candidate in listed {
+    candidate.is_accurate(pair) and candidate.placement.edits.size <= max_edits
+  }
+
+  prove every at in 1..listed.size { best.outranks(listed[at]) }
+  prove if has_near_tie(ranked) { has_near_tie(listed) }
+  prove every other: Placement {
+    if pair.allows(other)
+        and other.edits.size <= max_edits
+        and not other.is_at_place_of(best.placement)
+        and 5 * pair.fit(other) >= 3 * best.score {
+      has_near_tie(listed)
+    }
+  }
+
+  search.sorted_by_rank(listed)
+}
+
+fn or_hidden_rival(candidate: Candidate, best: Candidate, rivals: [Candidate]) -> Candidate {
+  claim result.has_dates_of(candidate) and (result == candidate or rivals.has(result))
+  claim if is_too_close(best, candidate) or not is_variation(best, candidate) {
+    result == candidate
+  } else if rivals.any(rival => rival.has_dates_of(candidate)) {
+    rivals.has(result)
+  }
+
+  if is_too_close(best, candidate) or not is_variation(best, candidate) { return candidate }
+
+  same_dates = rivals.filter(rival => rival.has_dates_of(candidate))
+  same_dates.min_by(rival => rival.rank_key()) else candidate
 }
 
 // Returns the reasons to leave the sample undated. If there are none, `ranked[0]` is its date.
