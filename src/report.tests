@@ -113,6 +113,30 @@ test "a sample that needs more edits than are allowed is undated, and not a year
   expect report.text.lines()[1].ends_with("would score {total}. Raise --edits.")
 }
 
+test "the rings that a reading past the limit supposes are shown" {
+  report = answer(pattern[..18] + pattern[19..], pattern, Settings { ..usual, max_edits: 0 })
+  expect report.text.lines()
+    .has("Too few edits: 1700 to 1739 would score 273, supposing 1718 missing. Raise --edits to 1.")
+}
+
+test "nobody is told to raise --edits above 20" {
+  set_time_limit(120s)
+  var rng = random.new(1), sample = List<Size>(), master = List<Size>()
+  for stretch in 0..22 {
+    rings = List.filled_by(12, _ => Size(rng.below(2)))
+    if stretch > 0 { master.push(3) }
+    master.extend(rings)
+    sample.extend(rings)
+  }
+
+  reason = answer(sample, master, Settings { ..usual, max_edits: 20, top: 1 }).text
+      .lines()
+      .first_where(line => line.starts_with("Too few edits"))
+    else panic("21 rings are missing")
+  expect reason.ends_with(". That's more than --edits can allow.")
+  expect reason.count(" missing") == 21
+}
+
 test "each edit is located by its year and its ring numbers" {
   master = pattern + pattern.reversed()
   sample = master[..18] + master[19..55] + [1, 1] + master[56..]
