@@ -1,4 +1,5 @@
 import random
+import ./placement { EditKind }
 import ./reader { Seen }
 import ./score
 
@@ -274,4 +275,37 @@ test "the verdict, the ranking and each description agree with what's drawn" (
   supposing = if best[5] == "-" { "" } else { ", supposing {best[5..].join(" ")}" }
   expect report.text.lines()[0]
     == if report.is_dated { "Dated: {best[1]} to {best[2]}{supposing}." } else { "Undated." }
+}
+
+// Reads words such as `1718 missing, 1755 doubled`, wherever they are in a line.
+fn edits_named(words: [Str]) -> List<Edit> {
+  var edits = List<Edit>()
+  for at in 1..words.size {
+    year = words[at - 1].to_int() else continue
+    kind = EditKind.from_name(words[at]) else continue
+    edits.push(Edit { year, kind })
+  }
+
+  edits
+}
+
+test "all the dates in a verdict follow from the missing and doubled rings that it names" (
+  seed: u16,
+  max_edits: FewEdits,
+) {
+  set_time_limit(120s)
+  (rings, years) = cut_sample(seed)
+  pair =
+    Pair(Strip { first_number: 1, heights: rings }, Strip { first_number: 1700, heights: years })
+  report = answer(rings, years, Settings { ..usual, max_edits })
+  for line in report.text.cut_text("\n\n").0.lines() {
+    words = line.words().map(word => word.trim_chars(ascii_set(",.")))
+    to = words.find("to") else continue
+    first_year = words[to - 1].to_int() else panic("no first year")
+    edits = edits_named(words)
+    named = Placement { first_year, edits }
+    expect words[to + 1].to_int() == pair.last_year(named)
+    if words.find("score") is some(at) { expect words[at + 1].to_int() == pair.score(named) }
+    if words.has("--edits") { expect line.ends_with("Raise --edits to {edits.size}.") }
+  }
 }
