@@ -39,6 +39,7 @@
   list is left out, unless it's within 20 points of the best.
 - "Within 20 points" means fewer than 20 behind.
 - A near tie lists at least two candidates, even with `--top 1`, and says if there are more.
-- "Too few edits" looks up to three edits past the limit, and only around the best candidate.
+- "Too few edits" looks up to three edits past the limit, and only around the best candidate. It
+  names the years of the edits that it found, and the `--edits` that would allow them, if any would.
 - If an edit can move to another year for a loss of fewer than 20 points, the earliest and latest
   such years are shown. That doesn't make the sample undated, since its first and last years stand.

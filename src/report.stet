@@ -185,14 +185,23 @@ fn undated(
       }
       :near_tie => "Near tie: the best two candidates score {best.score} and {listed[1].score}.\n"
       :too_few_edits => {
-        other = past_limit else panic("this doubt comes from a candidate past the limit")
-        rings = other.placement.edits.size.with_noun("missing or doubled ring")
-        "Too few edits: with {rings}, {dates(other)} would score {other.score}. Raise --edits.\n"
+        too_few_edits(past_limit else panic("this doubt comes from a candidate past the limit"))
       }
     })
   }
 
   text
+}
+
+fn too_few_edits(other: Candidate) -> Text {
+  edits = other.placement.edits
+  advice = match search.EditLimit.of(edits.size) {
+    some(limit) => "Raise --edits to {limit}."
+    none => "That's more than --edits can allow."
+  }
+
+  reading = "{dates(other)} would score {other.score}, supposing {edit_list(edits)}"
+  "Too few edits: {reading}. {advice}\n"
 }
 
 fn ranking(listed: [Candidate]) -> Text {

@@ -103,15 +103,13 @@ test "a sample that needs more edits than are allowed is undated, and not a year
   sample = master[..27] + master[28..61] + master[62..114] + master[115..]
   report = answer(sample, master)
   expect not report.is_dated
-  expect report.text.starts_with(
-    "Undated.\nToo few edits: with 3 missing or doubled rings, 1700 to 1845 would"
-  )
 
-  // Raising the limit gives the score that was promised.
-  raised = answer(sample, master, Settings { ..usual, max_edits: 3 }).text
-  expect raised.starts_with("Dated: 1700 to 1845,")
-  total = raised.lines()[3].words().list()[3]
-  expect report.text.lines()[1].ends_with("would score {total}. Raise --edits.")
+  // Raising the limit gives the score and the edits that were promised.
+  raised = answer(sample, master, Settings { ..usual, max_edits: 3 }).text.lines()
+  edits = raised[0].strip_prefix("Dated: 1700 to 1845, ") else panic("other dates")
+  total = raised[3].words().list()[3]
+  expect report.text.lines()[..2]
+    == ["Undated.", "Too few edits: 1700 to 1845 would score {total}, {edits} Raise --edits to 3."]
 }
 
 test "the rings that a reading past the limit supposes are shown" {
