@@ -89,6 +89,11 @@ test "line endings, trailing blanks and comments change nothing" {
   expect read(text, :sample).heights == [0, 1, 0, 1]
 }
 
+test "a comment that ends in a bare CR doesn't swallow the row after it" {
+  expect complaint("# the pith\r |\r1 ---\n\n4 --\n", :sample)
+    == "line 1: this line has a bare CR in it, so save the file with LF or CR LF line endings"
+}
+
 expect read("-1 --- 1", :master).first_number == -1
 expect read("0 ---\n\n3 -", :sample).first_number == 0
 
