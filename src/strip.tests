@@ -94,6 +94,38 @@ test "a comment that ends in a bare CR doesn't swallow the row after it" {
     == "line 1: this line has a bare CR in it, so save the file with LF or CR LF line endings"
 }
 
+table Ending | text: Str {
+  lf         | "\n"
+  cr_lf      | "\r\n"
+  cr         | "\r"
+}
+
+test "however its lines end, a strip reads the same, unless it's refused for a bare CR" (
+  first: TypedRow,
+  rest: List<TypedRow>,
+  usual: Ending,
+  changes: List<(u8, Ending)>,
+) {
+  var typed = "", rings = 0
+  for each_row in [first] + rest {
+    typed.add("# a row\n{each_row.text(1 + rings, :up)}")
+    rings += each_row.columns.size
+  }
+
+  lines = typed.lines()
+  var endings = List.filled(lines.size, usual)
+  for (at, ending) in changes { endings[at % lines.size] = ending }
+
+  var text = ""
+  for at, line in lines { text.add("{line}{endings[at].text}") }
+  strip = read(text, :sample) catch _ {
+    expect endings.has(:cr)
+    return
+  }
+
+  expect strip == read(typed, :sample)
+}
+
 expect read("-1 --- 1", :master).first_number == -1
 expect read("0 ---\n\n3 -", :sample).first_number == 0
 
