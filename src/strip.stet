@@ -23,6 +23,8 @@ pub fn read(text: Str, role: Role) -> Strip {
 fn read_rows(text: Str) -> List<Row> {
   var lines = List<Line>()
   for at, line in text.lines() {
+    // An editor may show two lines here, and a comment on the first would swallow the second.
+    if line.trim().has('\r') { fail Typo { line: at + 1, mistake: :bare_cr } }
     if not is_comment(line) { lines.push(Line { number: at + 1, text: line.trim_end() }) }
   }
 

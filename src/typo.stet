@@ -2,6 +2,7 @@
 
 pub type Mistake =
   | tab
+  | bare_cr
   | stray_character(Char)
   | bad_baseline
   | bad_label
@@ -26,6 +27,7 @@ pub fn Typo.message(self) -> Text {
 fn Mistake.message(self) -> Text {
   match self {
     :tab => "a tab has no fixed width, so use spaces"
+    :bare_cr => "this line has a bare CR in it, so save the file with LF or CR LF line endings"
     :stray_character(character) =>
       "{quoted(character)} is neither a stroke (|) nor a part of a baseline (- or +)"
     :bad_baseline => "expected one unbroken baseline, such as ----- or 1700 ----- 1704"
