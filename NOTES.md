@@ -5,6 +5,16 @@
   within 10 years of an end seldom earns its penalty back, so about half of such samples are "Dated"
   with that end a year off (see the table in README.md). The owner asked to leave the scoring as it
   is, and the output gives no warning.
+- **Should a date need both of its halves to fit?** A sample that lacks six rings in a row is "Dated"
+  about one time in four, years off (see the table in README.md), and the output gives no warning.
+  One side earns the score, and the gap takes more edits than are looked for. The alternatives are
+  to leave a sample undated if a long stretch of it loses points, or to charge less for a run of
+  missing rings. Either would change the scoring.
+- **Is a reading at the same place if it gives every ring another year?** By the rule below it is, if
+  the two have enough edits between them. Where marks come in long runs, a whole sample is undated
+  because it gets 800 against 1,200 when it's slid by a year. With one ring missing it's "Dated",
+  though the slid reading gets 710 against 1,110. The alternative is to call two readings the same
+  place only if they give some ring the same year, which would leave more samples undated.
 - **What do typed strips look like?** The spec gives no format. README.md describes the one that was
   chosen, in which a baseline has one character for each ring.
 - **How short is a short overlap, and how near is a near tie?** The spec gives no numbers. Those in

@@ -13,7 +13,7 @@ const sample_years = 100
 // Where in a tree its missing or doubled ring may be.
 type Part = middle_half | anywhere | near_an_end
 
-type Tree = whole | lacks_a_ring(Part) | doubles_a_ring(Part) | from_elsewhere
+type Tree = whole | lacks_a_ring(Part) | lacks_a_run | doubles_a_ring(Part) | from_elsewhere
 
 data Tally { right: Int = 0, undated: Int = 0, a_year_off: Int = 0, wrong: Int = 0 }
 
@@ -56,6 +56,11 @@ fn grow(tree: Tree, climate: [F64], edit rng: random.Rng) -> List<F64> {
     :lacks_a_ring(part) => {
       driest = part.years().min_by(year => climate[year]) else panic("no years")
       _ = widths.remove(driest)
+    }
+    :lacks_a_run => {
+      years = Part.middle_half.years()
+      first = years[rng.below(years.size - 5)]
+      widths.remove_range(first, first + 6)
     }
     :doubles_a_ring(part) => {
       years = part.years()
@@ -116,6 +121,12 @@ test "trees that lack a ring near an end" {
   set_time_limit(120s)
   expect date_forest(:lacks_a_ring(:near_an_end))
     == Tally { right: 20, undated: 71, a_year_off: 108, wrong: 1 }
+}
+
+// The gap takes more edits than are looked for, so the longer side may date the whole tree.
+test "trees that lack six rings in a row" {
+  set_time_limit(120s)
+  expect date_forest(:lacks_a_run) == Tally { undated: 147, wrong: 53 }
 }
 
 test "trees with a doubled ring anywhere" {
