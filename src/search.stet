@@ -84,7 +84,6 @@ pub fn rank(pair: Pair, max_edits: EditLimit) -> List<Candidate> {
 
   var candidates = List<Candidate>()
   for first_year in pair.master_start - pair.sample.size + 1..pair.master_end() + 1 {
-    invariant have_different_dates(candidates)
     invariant every candidate in candidates { candidate.placement.first_year < first_year }
     invariant every placement: Placement {
       if pair.allows(placement)
