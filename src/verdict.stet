@@ -32,6 +32,7 @@ pub spec fn has_near_tie(ranked: [Candidate]) -> Bool {
 pub fn candidates(pair: Pair, max_edits: EditLimit) -> List<Candidate> {
   spec found = search.rank(pair, max_edits)
   claim result.first() == found.first()
+  claim every tried in found { result.any(kept => kept.has_dates_of(tried)) }
   claim search.is_in_order(result) and search.have_different_dates(result)
   claim every candidate in result {
     candidate.is_accurate(pair) and candidate.placement.edits.size <= max_edits
@@ -53,6 +54,8 @@ pub fn candidates(pair: Pair, max_edits: EditLimit) -> List<Candidate> {
   rivals =
     search.around(best, 2 * max_edits, pair, max_edits).filter(other => is_near_tie(best, other))
   listed = ranked.map(candidate => or_hidden_rival(candidate, best, rivals))
+
+  // The claims hold before the list is put back in order, and sorting leaves the best one first.
   prove listed[0] == best
   prove search.have_different_dates(listed)
   prove every candidate in listed {
