@@ -97,3 +97,131 @@ test "a comment needn't be UTF-8" with scenarios {
     expect run_command("- master", input: concat(["# G", [0xf6], "ttingen\n", beam])).exit_code == 0
   })
 }
+
+// Expects the exit code, the verdict and the ranking for two typed strips.
+fn expect_answer(rings: Str, years: Str, exit_code: Int, expected: Str) {
+  files = [("sample", rings.bytes), ("master", years.bytes)]
+  scenarios.run(main, autostart: false, files: files, () => {
+    run = run_command("sample master --top 1")
+    expect run.exit_code == exit_code and run.stderr == ""
+    expect run.stdout.cut_text("\n\nThe sample is above").0 == expected
+  })
+}
+
+test "a core that lost six rings at a break is undated" with scenarios {
+  rings = """
+        |                |      | |        |       |             |
+        |        |       |      | |     |  | |     ||         |  |
+        |  |     |       |  |   | ||    || | | |   ||      | ||  |
+    1 ---------+---------+---------+---------+---------+---------+ 60
+
+                          |
+                          |
+           |     |     |  |
+    61 ---------+---------+ 80
+    """
+  years = """
+    1700 +---------+---------+---------+---------+---------+--------- 1759
+              | |||  |  |  |   | | |     |    | | ||    || | | |   ||
+              |         |        | |     |    | | ||    || | | |   |
+                        |        |       |      | ||    |  | |     |
+                        |                |      |          | |     |
+
+    1760 +---------+---------+---------+---------+---------+--------- 1819
+          |          | ||  |    |              |
+          |          |  |  |    |              |
+                           |    |
+                           |
+
+    1820 +--------- 1829
+         ||     | |
+         ||     |
+                |
+    """
+  expected = """
+    Undated.
+    Possible break: rings 49 to 80 would gain 188 points 6 years later. Date the pieces separately.
+
+    Rank  First  Last  Score  Overlap  Supposing
+       1   1713  1792    386       80  -
+    """
+  expect_answer(rings, years, 1, expected)
+}
+
+test "the older piece may gain just 100 points, across all of 10 years" with scenarios {
+  rings = """
+                                               |          |   |
+                                       | |     |        | |   |
+             |  |                 ||   | |     |       ||||   |
+    1 ---------+---------+---------+---------+---------+---------+ 60
+
+               |
+    61 ---------+---------+ 80
+    """
+  years = """
+    1700 +---------+---------+---------+---------+---------+--------- 1759
+              ||   | | | ||   | | ||          |  |                  |
+              ||     | |  |   | |                |
+              ||                |                |
+                                |
+
+    1760 +---------+---------+---------+---------+---------+--------- 1819
+          ||| |  ||   | |     |      |  ||  ||           |    |
+           || |  |    | |     |         ||  ||
+                        |     |          |   |
+                        |     |
+
+    1820 +--------- 1829
+    """
+  expected = """
+    Undated.
+    Possible break: rings 1 to 26 would gain 100 points 10 years earlier. Date the pieces separately.
+
+    Rank  First  Last  Score  Overlap  Supposing
+       1   1740  1819    171       80  -
+    """
+  expect_answer(rings, years, 1, expected)
+}
+
+test "a possible break comes after the other reasons" with scenarios {
+  rings = """
+                                            |         |
+            ||          | || |         |  | |         |
+           |||  | |    ||||| |        || || | | |     |
+    1 ---------+---------+---------+---------+---------+---------+ 60
+
+         ||
+       | ||
+       | ||       |
+    61 ---------+-- 72
+    """
+  years = """
+    1700 +---------+---------+---------+---------+---------+--------- 1759
+           |          |  |||    |   | | || |         | | |||| |   | |
+                         |||    |     | || |             || | |   |
+                          ||          | |  |             |  | |   |
+                                      | |  |             |  | |   |
+
+    1760 +---------+---------+---------+---------+---------+--------- 1819
+            |   |           | ||           |   | |||   |       |
+            |   |             ||               |   |   |       |
+                |             ||
+                |             ||
+
+    1820 +--------- 1829
+         || | |  ||
+              |  ||
+              |   |
+                  |
+    """
+  expected = """
+    Undated.
+    Near tie: the best two candidates score 184 and 178.
+    Possible break: rings 38 to 72 would gain 268 points 8 years later. Date the pieces separately.
+
+    Rank  First  Last  Score  Overlap  Supposing
+       1   1711  1782    184       72  -
+       2   1711  1781    178       70  1773 doubled
+    """
+  expect_answer(rings, years, 1, expected)
+}
