@@ -4,6 +4,7 @@ import ./drawing
 import ./leeway
 import ./placement { Edit, Pair, Placement }
 import ./search { Candidate }
+import ./slide
 import ./strip { Strip }
 import ./verdict { Doubt }
 
@@ -74,6 +75,9 @@ pub fn crossdate(sample: Strip, master: Strip, settings: Settings) -> Report {
   // Nobody is given a date that rests on a short overlap or a near tie.
   claim if result.is_dated { is_safe_date(best.placement, strips, settings) }
   claim if result.is_dated { has_no_rival(best.placement, strips, settings.max_edits) }
+
+  // Nor one that leaves a piece of the sample years away from where it plainly fits.
+  claim if result.is_dated { slide.is_unbroken(strips, best.placement) }
 
   // The best candidate is always drawn, and so is a rival if there's a near tie.
   claim shows(result.text, 1, best)

@@ -1,0 +1,97 @@
+// Checks the verdict against a model that adds up every slide afresh, from the printed drawing.
+import random
+import ./reader
+import ./report { Settings }
+import ./strip { Strip }
+
+// `first` and `last` are ring numbers.
+data Tried { is_older: Bool, first: Int, last: Int, shift: Int, gain: Int }
+
+// Returns a report's verdict, and every slide of its best candidate by up to 10 years.
+fn read_report(sample: Strip, master: Strip, max_edits: FewEdits) -> (List<Text>, List<Tried>) {
+  settings = Settings { max_edits, min_overlap: 30, top: 1, width: 60 }
+  parts = report.crossdate(sample, master, settings).text.split_text("\nCandidate ").list()
+  (heading, some(drawn)) = parts[1].cut_text("\n\n") else panic("no drawing")
+  first_year = heading.words().list()[1].to_int() else panic("no first year")
+  rings =
+    reader.read_drawing(drawn, sample.first_number, first_year).filter(seen => seen.above != 'M')
+
+  ring_strengths = score.strengths(sample.heights)
+  year_strengths = score.strengths(master.heights)
+  var tried = List<Tried>()
+  for cut in 1..rings.size {
+    for is_older in [true, false] {
+      piece = if is_older { rings[..cut] } else { rings[cut..] }
+      for shift in -10..=10 {
+        var gain = 0
+        for seen in piece {
+          if seen.above == 'D' { continue }
+          strength = ring_strengths[seen.ring - sample.first_number]
+          at = seen.year - master.first_number
+          if year_strengths.get(at + shift) is some(new) { gain += score.points(strength, new) }
+          if year_strengths.get(at) is some(held) { gain -= score.points(strength, held) }
+        }
+
+        (first, last) = (piece[0].ring, piece[piece.size - 1].ring)
+        tried.push(Tried { is_older, first, last, shift, gain })
+      }
+    }
+  }
+
+  (parts[0].cut_text("\n\n").0.lines().map(line => "{line}"), tried)
+}
+
+fn Tried.rings(self) -> Text {
+  if @first == @last { "ring {@first}" } else { "rings {@first} to {@last}" }
+}
+
+fn break_line(tried: [Tried]) -> Text? {
+  gaps = tried.filter(
+    one => one.gain >= 100 and if one.is_older { one.shift <= -2 } else { one.shift >= 2 }
+  )
+  best =
+    try gaps.min_by(one => (-one.gain, one.shift.abs(), one.last - one.first, not one.is_older))
+  moved = "{best.shift.abs()} years {if best.is_older { "earlier" } else { "later" }}"
+  "Possible break: {best.rings()} would gain {best.gain} points {moved}. Date the pieces separately."
+}
+
+// Cuts a core of about 60 rings, which may overhang the master. It loses a run of up to 12 rings
+// anywhere, and may have a ring or two dropped or added. With strokes of one height, slides often
+// tie.
+fn cut_core(seed: u16, first_ring: Int, first_year: Int) -> (Strip, Strip) {
+  var rng = random.new(seed)
+  tallest = 1 + rng.below(4)
+  years = List.filled_by(120, _ => Size(if rng.below(3) == 0 { 1 + rng.below(tallest) } else { 0 }))
+  start = rng.below(55)
+  var rings = copy years[start..start + 65]
+  lost = rng.below(13)
+  gap = rng.below(rings.size - lost + 1)
+  rings.remove_range(gap, gap + lost)
+  for _ in 0..rng.below(3) {
+    at = rng.below(rings.size)
+    if rng.below(2) == 0 { _ = rings.remove(at) } else { rings.insert(at, rng.below(3)) }
+  }
+
+  (
+    Strip { first_number: first_ring, heights: rings },
+    Strip { first_number: first_year, heights: copy years[10..110] },
+  )
+}
+
+type FewEdits = Int where 0 <= it <= 3
+
+test "a core is undated whenever a piece would gain 100 across a gap, and the best slide is named" (
+  seed: u16,
+  first_ring: i8,
+  first_year: i16,
+  max_edits: FewEdits,
+) {
+  set_time_limit(120s)
+  (sample, master) = cut_core(seed, first_ring, first_year)
+  (lines, tried) = read_report(sample, master, max_edits)
+  named = lines.count(line => line.starts_with("Possible break"))
+  match break_line(tried) {
+    some(reason) => expect lines[0] == "Undated." and lines.last() == reason and named == 1
+    none => expect named == 0
+  }
+}
