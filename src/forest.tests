@@ -1,8 +1,9 @@
 // Grows trees whose true dates are known, to see whether the scoring and its limits give good
-// answers. The seeds are fixed, so a count only changes when the scoring does.
+// answers. The seeds are fixed, so a count only changes when the rules do.
 import random
 import ./placement { Pair }
 import ./search
+import ./slide
 import ./strip { Strip }
 import ./verdict
 
@@ -85,7 +86,9 @@ fn date_forest(tree: Tree) -> Tally {
       (ranked[0].placement.first_year - start).abs(),
       (ranked[0].last_year - (start + sample_years - 1)).abs(),
     )
-    if not verdict.doubts(ranked, 30, search.best_past_limit(pair, ranked[0], 2)).is_empty() {
+    past_limit = search.best_past_limit(pair, ranked[0], 2)
+    gap = slide.possible_break(pair, ranked[0].placement)
+    if not verdict.doubts(ranked, 30, past_limit, gap).is_empty() {
       tally.undated += 1
     } else if tree == :from_elsewhere or error > 1 {
       tally.wrong += 1
@@ -120,30 +123,31 @@ test "trees that lack a ring in their middle half" {
 test "trees that lack a ring near an end" {
   set_time_limit(120s)
   expect date_forest(:lacks_a_ring(:near_an_end))
-    == Tally { right: 20, undated: 71, a_year_off: 108, wrong: 1 }
+    == Tally { right: 20, undated: 72, a_year_off: 107, wrong: 1 }
 }
 
-// The gap takes more edits than are looked for, so the longer side may date the whole tree.
+// The shorter side may have too few marks to gain 100, and then the longer one dates the whole
+// tree.
 test "trees that lack six rings in a row" {
   set_time_limit(120s)
-  expect date_forest(:lacks_a_run) == Tally { undated: 147, wrong: 53 }
+  expect date_forest(:lacks_a_run) == Tally { undated: 177, wrong: 23 }
 }
 
 test "trees with a doubled ring anywhere" {
   set_time_limit(120s)
   expect date_forest(:doubles_a_ring(:anywhere))
-    == Tally { right: 142, undated: 26, a_year_off: 31, wrong: 1 }
+    == Tally { right: 141, undated: 27, a_year_off: 31, wrong: 1 }
 }
 
 test "trees with a doubled ring in their middle half" {
   set_time_limit(120s)
-  expect date_forest(:doubles_a_ring(:middle_half)) == Tally { right: 180, undated: 20 }
+  expect date_forest(:doubles_a_ring(:middle_half)) == Tally { right: 179, undated: 21 }
 }
 
 test "trees with a doubled ring near an end" {
   set_time_limit(120s)
   expect date_forest(:doubles_a_ring(:near_an_end))
-    == Tally { right: 35, undated: 68, a_year_off: 97 }
+    == Tally { right: 34, undated: 69, a_year_off: 97 }
 }
 
 test "trees that aren't in the master" {

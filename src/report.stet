@@ -4,7 +4,7 @@ import ./drawing
 import ./leeway
 import ./placement { Edit, Pair, Placement }
 import ./search { Candidate }
-import ./slide
+import ./slide { Piece, Slide }
 import ./strip { Strip }
 import ./verdict { Doubt }
 
@@ -14,13 +14,19 @@ pub data Settings { max_edits: search.EditLimit, min_overlap: Count, top: Count,
 
 pub data Report { is_dated: Bool, text: Text }
 
-// Whether none of README.md's four reasons to leave a sample undated applies.
-spec fn is_beyond_doubt(ranked: [Candidate], min_overlap: Int, past_limit: Candidate?) -> Bool {
+// Whether none of README.md's five reasons to leave a sample undated applies.
+spec fn is_beyond_doubt(
+  pair: Pair,
+  ranked: [Candidate],
+  min_overlap: Int,
+  past_limit: Candidate?,
+) -> Bool {
   ranked.first() is some(best)
     and best.overlap >= min_overlap
     and best.score >= 150
     and not verdict.has_near_tie(ranked)
     and (past_limit is not some(other) or other.score + 20 <= best.score)
+    and slide.is_unbroken(pair, best.placement)
 }
 
 // Whether a placement compares enough years, and leads every other way to date the sample by 20.
@@ -60,6 +66,7 @@ pub fn crossdate(sample: Strip, master: Strip, settings: Settings) -> Report {
   spec found = verdict.candidates(strips, settings.max_edits)
   spec best = found[0]
   claim result.is_dated == is_beyond_doubt(
+    strips,
     found,
     settings.min_overlap,
     search.best_past_limit(strips, best, settings.max_edits),
@@ -90,7 +97,8 @@ pub fn crossdate(sample: Strip, master: Strip, settings: Settings) -> Report {
   pair = Pair(sample, master)
   ranked = verdict.candidates(pair, settings.max_edits)
   past_limit = search.best_past_limit(pair, ranked[0], settings.max_edits)
-  doubts = verdict.doubts(ranked, settings.min_overlap, past_limit)
+  gap = slide.possible_break(pair, ranked[0].placement)
+  doubts = verdict.doubts(ranked, settings.min_overlap, past_limit, gap)
 
   // A near tie is always shown. The one extra candidate tells whether the list cuts others off.
   room = min(if doubts.has(:near_tie) { max(settings.top, 2) } else { settings.top }, ranked.size)
@@ -100,7 +108,7 @@ pub fn crossdate(sample: Strip, master: Strip, settings: Settings) -> Report {
   var text = if doubts.is_empty() {
     dated(pair, listed[0])
   } else {
-    undated(doubts, listed, past_limit, settings)
+    undated(doubts, listed, past_limit, sample, settings)
   }
 
   text.add("\n{ranking(listed)}")
@@ -172,6 +180,7 @@ fn undated(
   doubts: [Doubt],
   listed: [Candidate],
   past_limit: Candidate?,
+  sample: Strip,
   settings: Settings,
 ) -> Text {
   claim result.starts_with("Undated.\n")
@@ -191,6 +200,7 @@ fn undated(
       :too_few_edits => {
         too_few_edits(past_limit else panic("this doubt comes from a candidate past the limit"))
       }
+      :possible_break(gap) => possible_break(gap, sample)
     })
   }
 
@@ -206,6 +216,18 @@ fn too_few_edits(other: Candidate) -> Text {
 
   reading = "{dates(other)} would score {other.score}, supposing {edit_list(edits)}"
   "Too few edits: {reading}. {advice}\n"
+}
+
+fn possible_break(gap: Slide, sample: Strip) -> Text {
+  moved = if gap.shift < 0 { "{-gap.shift} years earlier" } else { "{gap.shift} years later" }
+  finding = "{ring_numbers(gap.piece, sample)} would gain {gap.gain} points {moved}"
+  "Possible break: {finding}. Date the pieces separately.\n"
+}
+
+fn ring_numbers(piece: Piece, sample: Strip) -> Text {
+  skipped = if piece.side == :older { 0 } else { sample.heights.size - piece.rings }
+  first = sample.first_number + skipped
+  if piece.rings == 1 { "ring {first}" } else { "rings {first} to {first + piece.rings - 1}" }
 }
 
 fn ranking(listed: [Candidate]) -> Text {

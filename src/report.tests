@@ -299,6 +299,7 @@ test "all the dates in a verdict follow from the missing and doubled rings that 
   for line in report.text.cut_text("\n\n").0.lines() {
     words = line.words().map(word => word.trim_chars(ascii_set(",.")))
     to = words.find("to") else continue
+    if words[to - 2] == "rings" { continue }  // These are ring numbers, which slide.tests checks.
     first_year = words[to - 1].to_int() else panic("no first year")
     edits = edits_named(words)
     named = Placement { first_year, edits }

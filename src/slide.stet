@@ -2,17 +2,30 @@
 import ./placement { Pair, Placement, is_edited, rings_before }
 import ./score
 
+// What a piece has to gain across a gap for the sample to be undated.
+const min_break_gain = 100
+
+// The gaps that are tried, in years.
+const gaps: List<Int> = [2, 3, 4, 5, 6, 7, 8, 9, 10]
+
 pub type Side = older | newer
 
 // So many rings, counted from one end of the sample.
 pub data Piece { side: Side, rings: Size }
+
+// `shift` is in years, and is negative for earlier.
+pub data Slide { piece: Piece, shift: Int, gain: Int }
 
 // Whether a cut between two neighboring rings leaves this piece.
 pub spec fn Piece.is_cut_from(self, pair: Pair) -> Bool { 0 < @rings < pair.sample.size }
 
 // The year that a ring has to itself. The rings of a doubled pair have none.
 spec fn own_year(placement: Placement, ring_count: Int, ring: Int) -> Int? {
-  range_list(placement.first_year, placement.end(ring_count) + 1).last_where(year => {
+  own_year_before(placement, ring, placement.end(ring_count) + 1)
+}
+
+spec fn own_year_before(placement: Placement, ring: Int, stop: Int) -> Int? {
+  range_list(placement.first_year, stop).last_where(year => {
     not is_edited(placement.edits, year)
       and rings_before(placement.first_year, placement.edits, year) == ring
   })
@@ -28,8 +41,7 @@ spec fn stated_ring_gain(pair: Pair, placement: Placement, ring: Int, shift: Int
   stated_points_at(pair, ring, year + shift) - stated_points_at(pair, ring, year)
 }
 
-// The gain of moving a piece by `shift` years, as README.md defines it. A negative shift is
-// earlier.
+// A slide's gain, as README.md defines it.
 pub spec fn stated_gain(pair: Pair, placement: Placement, piece: Piece, shift: Int) -> Int {
   range_list(0, piece.rings).sum(from_end => {
     ring = if piece.side == :older { from_end } else { pair.sample.size - 1 - from_end }
@@ -50,4 +62,145 @@ pub spec fn is_unbroken(pair: Pair, placement: Placement) -> Bool {
       if opens_gap(pair, piece, shift) { stated_gain(pair, placement, piece, shift) < 100 }
     }
   }
+}
+
+// The order in README.md: the greatest gain, the fewest years, the fewest rings, the older piece.
+spec fn Slide.comes_first(self, piece: Piece, shift: Int, gain: Int) -> Bool {
+  if @gain != gain { return @gain > gain }
+  if @shift != shift and @shift != -shift { return max(@shift, -@shift) < max(shift, -shift) }
+  if @piece.rings != piece.rings { return @piece.rings < piece.rings }
+  @piece.side == :older or piece.side == :newer
+}
+
+// Returns the slide that best suggests that a run of rings was lost, if any gains enough.
+pub fn possible_break(pair: Pair, placement: Placement) -> Slide? {
+  proved require placement.is_orderly(pair.sample.size)
+
+  claim (result is none) == is_unbroken(pair, placement)
+  claim if result is some(named) {
+    opens_gap(pair, named.piece, named.shift)
+      and named.gain == stated_gain(pair, placement, named.piece, named.shift)
+  }
+
+  claim every piece: Piece {
+    every shift in -10..11 {
+      if result is some(named) and opens_gap(pair, piece, shift) {
+        named.comes_first(piece, shift, stated_gain(pair, placement, piece, shift))
+      }
+    }
+  }
+
+  older = slides(pair, placement, :older, gaps.map(gap => -gap), min_break_gain)
+  newer = slides(pair, placement, :newer, gaps, min_break_gain)
+  (older + newer).min_by(slide => {
+    (-slide.gain, slide.shift.abs(), slide.piece.rings, slide.piece.side == :newer)
+  })
+}
+
+// Tries each piece on one side with each shift, and returns the slides that gain `min_gain` or
+// more.
+fn slides(
+  pair: Pair,
+  placement: Placement,
+  side: Side,
+  shifts: [Int],
+  min_gain: Int,
+) -> List<Slide> {
+  proved require placement.is_orderly(pair.sample.size)
+
+  claim every slide in result {
+    slide.piece.side == side
+      and slide.piece.is_cut_from(pair)
+      and shifts.has(slide.shift)
+      and slide.gain == stated_gain(pair, placement, slide.piece, slide.shift)
+      and slide.gain >= min_gain
+  }
+
+  claim every piece: Piece {
+    every shift in shifts {
+      if piece.side == side
+          and piece.is_cut_from(pair)
+          and stated_gain(pair, placement, piece, shift) >= min_gain {
+        any slide in result { slide.piece == piece and slide.shift == shift }
+      }
+    }
+  }
+
+  years = own_years(placement, pair.sample.size)
+  shifts.flat_map(shift => {
+    slides_by(pair, years, side, shift).filter(slide => slide.gain >= min_gain)
+  })
+}
+
+// Each piece is the one before it and one more ring, so its gain is a running total.
+fn slides_by(pair: Pair, years: [Int?], side: Side, shift: Int) -> List<Slide> {
+  proved require years.size == pair.sample.size > 0
+
+  claim every slide in result {
+    slide.piece.side == side and slide.piece.is_cut_from(pair) and slide.shift == shift
+  }
+
+  claim every piece: Piece {
+    if piece.side == side and piece.is_cut_from(pair) {
+      any slide in result { slide.piece == piece }
+    }
+  }
+
+  claim every placement: Placement {
+    if are_own_years(years, placement) {
+      every slide in result {
+        slide.gain == stated_gain(pair, placement, slide.piece, shift)
+      }
+    }
+  }
+
+  var found = List<Slide>(), gain = 0
+  for rings in 1..years.size {
+    invariant every piece: Piece {
+      if piece.side == side and 0 < piece.rings < rings {
+        any slide in found { slide.piece == piece }
+      }
+    }
+
+    invariant every placement: Placement {
+      if are_own_years(years, placement) {
+        gain == stated_gain(pair, placement, Piece { side, rings: rings - 1 }, shift)
+      }
+    }
+
+    ring = if side == :older { rings - 1 } else { years.size - rings }
+    if years[ring] is some(year) {
+      gain += points_at(pair, ring, year + shift) - points_at(pair, ring, year)
+    }
+
+    found.push(Slide { piece: Piece { side, rings }, shift, gain })
+  }
+
+  found
+}
+
+spec fn are_own_years(years: [Int?], placement: Placement) -> Bool {
+  every ring, year in years { year == own_year(placement, years.size, ring) }
+}
+
+fn own_years(placement: Placement, ring_count: Size) -> List<Int?> {
+  proved require placement.is_orderly(ring_count)
+
+  claim result.size == ring_count and are_own_years(result, placement)
+
+  var years = List<Int?>.filled(ring_count, none)
+  for at, slot in placement.slots(ring_count) {
+    invariant every ring, year in years {
+      year == own_year_before(placement, ring, placement.first_year + at)
+    }
+
+    if slot.rings == 1 { years[slot.first_ring] = slot.year }
+  }
+
+  years
+}
+
+fn points_at(pair: Pair, ring: Size, year: Int) -> Int {
+  strength = pair.master.get(year - pair.master_start) else return 0
+  score.points(pair.sample[ring], strength)
 }

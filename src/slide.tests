@@ -1,10 +1,52 @@
-// Checks the verdict against a model that adds up every slide afresh, from the printed drawing.
 import random
+import ./placement { Edit }
 import ./reader
 import ./report { Settings }
 import ./strip { Strip }
 
-// `first` and `last` are ring numbers.
+// The master starts in the year 0.
+fn break_in(
+  sample: List<Size>,
+  master: List<Size>,
+  first_year: Int,
+  edits: List<Edit> = [],
+) -> Slide? {
+  possible_break(Pair { sample, master, master_start: 0 }, Placement { first_year, edits })
+}
+
+fn slid(side: Side, rings: Size, shift: Int, gain: Int) -> Slide {
+  Slide { piece: Piece { side, rings }, shift, gain }
+}
+
+test "a break has to gain 100" {
+  expect break_in([0, 25], [0, 0, 0, 25], 0) == slid(:newer, 1, 2, 100)
+  expect break_in([0, 27], [0, 0, 0, 24], 0) is none
+}
+
+test "a break opens a gap of 2 to 10 years" {
+  shift = each(-12..13)
+  var master = List.filled(27, Size(0))
+  master[13 + shift] = 25
+  expect (break_in([0, 25], master, 12) == slid(:newer, 1, shift, 100)) == (2 <= shift <= 10)
+  expect (break_in([25, 0], master, 13) == slid(:older, 1, shift, 100)) == (-10 <= shift <= -2)
+}
+
+test "equal gains go to the fewest years, then the fewest rings, then the older piece" {
+  expect break_in([25, 25], [25, 0, 0, 0, 0, 0, 25], 3) == slid(:newer, 1, 2, 100)
+  expect break_in([0, 25, 25], [0, 25, 0, 0, 0, 0, 25, 0], 2) == slid(:newer, 1, 2, 100)
+  expect break_in([25, 25], [25, 0, 0, 0, 0, 25], 2) == slid(:older, 1, -2, 100)
+}
+
+test "a ring scores nothing outside the master, and a doubled pair nothing anywhere" {
+  expect break_in([0, 100], [0, 0], 0) == slid(:newer, 1, 2, 100)
+  expect break_in([25, 0], [25], 2) is none
+  expect break_in([0, 40, 40, 0], [0, 0, 0, 40], 0, [Edit { year: 1, kind: :doubled }]) is none
+}
+
+test "a sample of one ring can't be cut" { expect break_in([100], [100, 0, 0, 0, 100], 2) is none }
+
+// The model adds up every slide afresh, from the printed drawing. `first` and `last` are ring
+// numbers.
 data Tried { is_older: Bool, first: Int, last: Int, shift: Int, gain: Int }
 
 // Returns a report's verdict, and every slide of its best candidate by up to 10 years.

@@ -1,6 +1,7 @@
 // Decides whether the best candidate can be given as a date, and which others are worth a look.
 import ./placement { Pair, Placement }
 import ./search { Candidate, EditLimit }
+import ./slide { Slide }
 
 // About five matched marks of average strength, with nothing against them.
 pub const min_score = 150
@@ -13,7 +14,7 @@ pub const min_lead = 20
 // Chance matches score more on longer and busier strips, so a fixed lead wouldn't be enough.
 const rival_percent = 60
 
-pub type Doubt = short_overlap | weak_match | near_tie | too_few_edits
+pub type Doubt = short_overlap | weak_match | near_tie | too_few_edits | possible_break(Slide)
 
 // A near tie, as README.md defines it.
 pub spec fn nearly_ties(best: Candidate, other: Candidate) -> Bool {
@@ -91,8 +92,14 @@ fn or_hidden_rival(candidate: Candidate, best: Candidate, rivals: [Candidate]) -
 }
 
 // Returns the reasons to leave the sample undated. If there are none, `ranked[0]` is its date.
-// `past_limit` is the best candidate that has more edits than the user allowed.
-pub fn doubts(ranked: [Candidate], min_overlap: Int, past_limit: Candidate?) -> List<Doubt> {
+// `past_limit` is the best candidate that has more edits than the user allowed, and `gap` is the
+// possible break in `ranked[0]`.
+pub fn doubts(
+  ranked: [Candidate],
+  min_overlap: Int,
+  past_limit: Candidate?,
+  gap: Slide?,
+) -> List<Doubt> {
   require not ranked.is_empty()
 
   claim result.has(:short_overlap) == (ranked[0].overlap < min_overlap)
@@ -100,6 +107,7 @@ pub fn doubts(ranked: [Candidate], min_overlap: Int, past_limit: Candidate?) -> 
   claim result.has(:near_tie) == has_near_tie(ranked)
   claim result.has(:too_few_edits)
     == (past_limit is some(other) and other.score + 20 > ranked[0].score)
+  claim every named: Slide { result.has(:possible_break(named)) == (gap == named) }
 
   // Whatever order they came in, nobody gets a date while another one fits about as well or better.
   claim if result.is_empty() {
@@ -112,6 +120,7 @@ pub fn doubts(ranked: [Candidate], min_overlap: Int, past_limit: Candidate?) -> 
   if best.score < min_score { found.push(:weak_match) }
   if ranked[1..].any(other => is_near_tie(best, other)) { found.push(:near_tie) }
   if past_limit is some(other) and is_too_close(best, other) { found.push(:too_few_edits) }
+  if gap is some(named) { found.push(:possible_break(named)) }
   found
 }
 

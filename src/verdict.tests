@@ -1,4 +1,5 @@
 import ./placement { Edit, Placement }
+import ./slide { Piece }
 
 fn at_year(first_year: Int, score: Int, edits: Int = 0, overlap: Int = 50) -> Candidate {
   placement = Placement {
@@ -10,37 +11,42 @@ fn at_year(first_year: Int, score: Int, edits: Int = 0, overlap: Int = 50) -> Ca
 }
 
 test "the overlap may be just long enough" {
-  expect doubts([at_year(1700, 500, overlap: 30)], 30, none).is_empty()
-  expect doubts([at_year(1700, 500, overlap: 29)], 30, none) == [:short_overlap]
+  expect doubts([at_year(1700, 500, overlap: 30)], 30, none, none).is_empty()
+  expect doubts([at_year(1700, 500, overlap: 29)], 30, none, none) == [:short_overlap]
 }
 
 test "the score may be just high enough" {
-  expect doubts([at_year(1700, 150)], 30, none).is_empty()
-  expect doubts([at_year(1700, 149)], 30, none) == [:weak_match]
+  expect doubts([at_year(1700, 150)], 30, none, none).is_empty()
+  expect doubts([at_year(1700, 149)], 30, none, none) == [:weak_match]
 }
 
 test "a rival at another place has to stay under 60% of the best score" {
-  expect doubts([at_year(1700, 500), at_year(1800, 299)], 30, none).is_empty()
-  expect doubts([at_year(1700, 500), at_year(1800, 300)], 30, none) == [:near_tie]
-  expect doubts([at_year(1700, 500), at_year(1701, 300)], 30, none) == [:near_tie]
-  expect doubts([at_year(1700, 500), at_year(1698, 300, edits: 1)], 30, none) == [:near_tie]
+  expect doubts([at_year(1700, 500), at_year(1800, 299)], 30, none, none).is_empty()
+  expect doubts([at_year(1700, 500), at_year(1800, 300)], 30, none, none) == [:near_tie]
+  expect doubts([at_year(1700, 500), at_year(1701, 300)], 30, none, none) == [:near_tie]
+  expect doubts([at_year(1700, 500), at_year(1698, 300, edits: 1)], 30, none, none) == [:near_tie]
 }
 
 test "a variation has to stay 20 points behind" {
   first_year = each(1699, 1700, 1701)
-  expect doubts([at_year(1700, 500), at_year(first_year, 480, edits: 1)], 30, none).is_empty()
-  expect doubts([at_year(1700, 500), at_year(first_year, 481, edits: 1)], 30, none) == [:near_tie]
-  expect doubts([at_year(first_year, 500, edits: 1), at_year(1700, 480)], 30, none).is_empty()
+  expect doubts([at_year(1700, 500), at_year(first_year, 480, edits: 1)], 30, none, none).is_empty()
+  expect doubts([at_year(1700, 500), at_year(first_year, 481, edits: 1)], 30, none, none)
+    == [:near_tie]
+  expect doubts([at_year(first_year, 500, edits: 1), at_year(1700, 480)], 30, none, none).is_empty()
 }
 
 test "a candidate past the limit on edits has to stay 20 points behind too" {
-  expect doubts([at_year(1700, 500)], 30, at_year(1700, 480, edits: 3)).is_empty()
-  expect doubts([at_year(1700, 500)], 30, at_year(1700, 481, edits: 3)) == [:too_few_edits]
+  expect doubts([at_year(1700, 500)], 30, at_year(1700, 480, edits: 3), none).is_empty()
+  expect doubts([at_year(1700, 500)], 30, at_year(1700, 481, edits: 3), none) == [:too_few_edits]
 }
 
 test "every doubt is given" {
-  expect doubts([at_year(1700, 0, overlap: 1), at_year(1800, 0)], 30, none)
-    == [:short_overlap, :weak_match, :near_tie]
+  ranked = [at_year(1700, 0, overlap: 1), at_year(1800, 0)]
+  expect doubts(ranked, 30, none, none) == [:short_overlap, :weak_match, :near_tie]
+
+  gap = Slide { piece: Piece { side: :newer, rings: 9 }, shift: 2, gain: 100 }
+  expect doubts(ranked, 30, at_year(1700, 0, edits: 3), gap)
+    == [:short_overlap, :weak_match, :near_tie, :too_few_edits, :possible_break(gap)]
 }
 
 test "the shortlist leaves out variations, unless they're near ties" {
@@ -68,6 +74,6 @@ test "a near tie is always second on the shortlist" (
     .sorted_by(candidate => -candidate.score)
   listed = shortlist(ranked, 2)
   expect listed[0] == ranked[0]
-  expect doubts(ranked, 30, none).has(:near_tie)
+  expect doubts(ranked, 30, none, none).has(:near_tie)
     == (listed.size == 2 and is_near_tie(listed[0], listed[1]))
 }
