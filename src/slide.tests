@@ -137,3 +137,25 @@ test "a core is undated whenever a piece would gain 100 across a gap, and the be
     none => expect named == 0
   }
 }
+
+fn loose_line(tried: [Tried], is_older: Bool) -> Text? {
+  loose = tried.filter(one => one.is_older == is_older and one.shift.abs() == 1 and one.gain >= -19)
+  longest = try loose.max_by(one => one.last - one.first)
+  end = if is_older { "first" } else { "last" }
+  "The marks don't pin down {longest.rings()}, so the {end} year could be off."
+}
+
+test "a date ends by naming every ring that a slide of one year could move for a loss of under 20" (
+  seed: u16,
+  first_ring: i8,
+  first_year: i16,
+  max_edits: FewEdits,
+) {
+  set_time_limit(120s)
+  (sample, master) = cut_core(seed, first_ring, first_year)
+  (lines, tried) = read_report(sample, master, max_edits)
+  warnings = [true, false].filter_map(is_older => loose_line(tried, is_older))
+  expected = if lines[0] == "Undated." { [] } else { warnings }
+  expect lines.filter(line => line.contains("pin down")) == expected
+  expect lines.last_items(expected.size) == expected
+}
