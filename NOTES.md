@@ -1,10 +1,7 @@
 # Notes
 
 ## Open questions about the spec
-- **Should a date warn that its ends are less sure than its middle?** A missing or doubled ring
-  within 10 years of an end seldom earns its penalty back, so about half of such samples are "Dated"
-  with that end a year off (see the table in README.md). The owner asked to leave the scoring as it
-  is, and the output gives no warning.
+None.
 
 ## Rules that must always hold
 1. An empty column counts as a ring, even at the start or the end of a row.
@@ -15,6 +12,7 @@
 6. I'm never given a date that rests on a short overlap or a near tie. I get the candidates instead.
 7. I'm never given a date when a piece of my sample would gain 100 points across a gap of 2 to 10
    years.
+8. A date names every ring that a slide of one year could move for a loss of under 20 points.
 
 ## Other rules
 - Years are astronomical: there's a year 0, which is 1 BC. A label has to fit in 32 bits.
@@ -35,6 +33,8 @@
 - A near tie lists at least two candidates, even with `--top 1`, and says if there are more.
 - "Too few edits" looks up to three edits past the limit, and only around the best candidate. It
   names the years of the edits that it found, and the `--edits` that would allow them, if any would.
-- "Possible break" comes after any other reasons, and gives the sample's own ring numbers.
+- "Possible break" comes after any other reasons. It and the loose ends give the sample's own ring
+  numbers, and a piece of one ring is written "ring 101".
+- The two loose ends are both named even if their rings overlap. An undated verdict names neither.
 - If an edit can move to another year for a loss of fewer than 20 points, the earliest and latest
   such years are shown. That doesn't make the sample undated, since its first and last years stand.

@@ -18,8 +18,10 @@ test "the beam is dated, with its missing ring" with scenarios {
   with_examples(() => {
     run = run_command("beam master")
     expect run.exit_code == 0 and run.stderr == ""
-    expect run.stdout.lines()[..6] == [
+    expect run.stdout.lines()[..8] == [
       "Dated: 1742 to 1821, supposing 1779 missing.",
+      "The marks don't pin down rings 1 to 27, so the first year could be off.",
+      "The marks don't pin down rings 76 to 79, so the last year could be off.",
       "",
       "Rank  First  Last  Score  Overlap  Supposing",
       "   1   1742  1821    225       79  1779 missing",

@@ -4,7 +4,7 @@ import ./drawing
 import ./leeway
 import ./placement { Edit, Pair, Placement }
 import ./search { Candidate }
-import ./slide { Piece, Slide }
+import ./slide { Piece, Side, Slide }
 import ./strip { Strip }
 import ./verdict { Doubt }
 
@@ -61,6 +61,20 @@ spec fn shows(text: Str, rank: Int, candidate: Candidate) -> Bool {
   }
 }
 
+// Whether each loose piece is within a loose one that the text warns of.
+spec fn warns_of_loose_rings(text: Str, pair: Pair, date: Placement) -> Bool {
+  every piece: Piece {
+    if slide.is_loose(pair, date, piece) {
+      any not_pinned_down(named, _) returned line {
+        named.side == piece.side
+          and named.rings >= piece.rings
+          and slide.is_loose(pair, date, named)
+          and text.contains(line)
+      }
+    }
+  }
+}
+
 pub fn crossdate(sample: Strip, master: Strip, settings: Settings) -> Report {
   spec strips = Pair(sample, master)
   spec found = verdict.candidates(strips, settings.max_edits)
@@ -86,6 +100,9 @@ pub fn crossdate(sample: Strip, master: Strip, settings: Settings) -> Report {
   // Nor one that leaves a piece of the sample years away from where it plainly fits.
   claim if result.is_dated { slide.is_unbroken(strips, best.placement) }
 
+  // A date names every ring that the marks don't pin down to its year.
+  claim if result.is_dated { warns_of_loose_rings(result.text, strips, best.placement) }
+
   // The best candidate is always drawn, and so is a rival if there's a near tie.
   claim shows(result.text, 1, best)
   claim if verdict.has_near_tie(found) {
@@ -106,7 +123,7 @@ pub fn crossdate(sample: Strip, master: Strip, settings: Settings) -> Report {
   listed = shortlist.first_items(room)
 
   var text = if doubts.is_empty() {
-    dated(pair, listed[0])
+    dated(pair, listed[0], sample)
   } else {
     undated(doubts, listed, past_limit, sample, settings)
   }
@@ -118,6 +135,7 @@ pub fn crossdate(sample: Strip, master: Strip, settings: Settings) -> Report {
 
   text.add("\n{drawing.legend}\n")
   for at, candidate in listed {
+    invariant if doubts.is_empty() { warns_of_loose_rings(text, pair, listed[0].placement) }
     invariant if at >= 1 { shows(text, 1, listed[0]) }
     invariant if at >= 2 { shows(text, 2, listed[1]) }
 
@@ -164,12 +182,28 @@ fn date_line(best: Candidate) -> Text {
   text
 }
 
-fn dated(pair: Pair, best: Candidate) -> Text {
+fn dated(pair: Pair, best: Candidate, sample: Strip) -> Text {
+  proved require best.is_accurate(pair)
+
+  claim result.starts_with(date_line(best))
+  claim warns_of_loose_rings(result, pair, best.placement)
+
   var text = date_line(best)
   (first, last) = pair.shared_years(best.placement)
   if first > best.placement.first_year { text.add(only_counted("before {first}")) }
   if last < best.last_year { text.add(only_counted("after {last}")) }
+  for side in [Side.older, Side.newer] {
+    if slide.loose_end(pair, best.placement, side) is some(piece) {
+      text.add(not_pinned_down(piece, sample))
+    }
+  }
+
   text
+}
+
+fn not_pinned_down(piece: Piece, sample: Strip) -> Text {
+  end = if piece.side == :older { "first" } else { "last" }
+  "The marks don't pin down {ring_numbers(piece, sample)}, so the {end} year could be off.\n"
 }
 
 fn only_counted(years: Str) -> Text {

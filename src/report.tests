@@ -86,10 +86,16 @@ test "rings that the master doesn't cover are pointed out" {
 }
 
 test "so are those at just one end" {
-  expect answer([0] + pattern, pattern).text.lines()[1..3]
-    == ["The rings before 1700 lie outside the master, so they're only counted.", ""]
-  expect answer(pattern + [0], pattern).text.lines()[1..3]
-    == ["The rings after 1739 lie outside the master, so they're only counted.", ""]
+  expect answer([0] + pattern, pattern).text.lines()[1..4] == [
+    "The rings before 1700 lie outside the master, so they're only counted.",
+    "The marks don't pin down ring 1, so the first year could be off.",
+    "",
+  ]
+  expect answer(pattern + [0], pattern).text.lines()[1..4] == [
+    "The rings after 1739 lie outside the master, so they're only counted.",
+    "The marks don't pin down ring 41, so the last year could be off.",
+    "",
+  ]
 }
 
 test "a date may use every edit that's allowed" {
@@ -107,7 +113,8 @@ test "a sample that needs more edits than are allowed is undated, and not a year
   // Raising the limit gives the score and the edits that were promised.
   raised = answer(sample, master, Settings { ..usual, max_edits: 3 }).text.lines()
   edits = raised[0].strip_prefix("Dated: 1700 to 1845, ") else panic("other dates")
-  total = raised[3].words().list()[3]
+  row = raised.first_where(line => line.starts_with("   1")) else panic("no ranking")
+  total = row.words().list()[3]
   expect report.text.lines()[..2]
     == ["Undated.", "Too few edits: 1700 to 1845 would score {total}, {edits} Raise --edits to 3."]
 }

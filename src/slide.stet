@@ -8,6 +8,9 @@ const min_break_gain = 100
 // The gaps that are tried, in years.
 const gaps: List<Int> = [2, 3, 4, 5, 6, 7, 8, 9, 10]
 
+// A piece is loose if a slide of one year gains this much, which is a loss of under 20 points.
+const min_loose_gain = -19
+
 pub type Side = older | newer
 
 // So many rings, counted from one end of the sample.
@@ -97,8 +100,28 @@ pub fn possible_break(pair: Pair, placement: Placement) -> Slide? {
   })
 }
 
-// Tries each piece on one side with each shift, and returns the slides that gain `min_gain` or
-// more.
+// Whether a slide of one year could move the piece for a loss of under 20 points.
+pub spec fn is_loose(pair: Pair, placement: Placement, piece: Piece) -> Bool {
+  piece.is_cut_from(pair)
+    and (stated_gain(pair, placement, piece, -1) > -20
+      or stated_gain(pair, placement, piece, 1) > -20)
+}
+
+// Returns the longest piece on one side that the marks don't pin down.
+pub fn loose_end(pair: Pair, placement: Placement, side: Side) -> Piece? {
+  proved require placement.is_orderly(pair.sample.size)
+
+  claim if result is some(longest) { longest.side == side and is_loose(pair, placement, longest) }
+  claim every piece: Piece {
+    if piece.side == side and is_loose(pair, placement, piece) {
+      result is some(longest) and longest.rings >= piece.rings
+    }
+  }
+
+  slides(pair, placement, side, [-1, 1], min_loose_gain).max_by(slide => slide.piece.rings)?.piece
+}
+
+// Tries each piece on one side with each shift, and keeps the slides that gain at least `min_gain`.
 fn slides(
   pair: Pair,
   placement: Placement,

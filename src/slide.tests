@@ -45,6 +45,25 @@ test "a ring scores nothing outside the master, and a doubled pair nothing anywh
 
 test "a sample of one ring can't be cut" { expect break_in([100], [100, 0, 0, 0, 100], 2) is none }
 
+test "an end is loose if it could move a year either way for a loss of under 20" {
+  // A ring with no mark loses the strength of a mark that it's moved onto.
+  for (before, after, is_named) in [(19, 20, true), (20, 19, true), (20, 20, false)] {
+    older = Pair { sample: [0, 90], master: [Size(before), 0, Size(after)], master_start: 0 }
+    expect loose_end(older, Placement { first_year: 1 }, :older)
+      == if is_named { Piece { side: :older, rings: 1 } } else { none }
+
+    newer = Pair { ..older, sample: [90, 0] }
+    expect loose_end(newer, Placement { first_year: 0 }, :newer)
+      == if is_named { Piece { side: :newer, rings: 1 } } else { none }
+  }
+}
+
+test "the longest loose piece is named, and may be all but one ring" {
+  blank = Pair { sample: [0, 0, 0, 0], master: [0, 0, 0, 0], master_start: 0 }
+  side = each(Side.all)
+  expect loose_end(blank, Placement { first_year: 0 }, side) == Piece { side, rings: 3 }
+}
+
 // The model adds up every slide afresh, from the printed drawing. `first` and `last` are ring
 // numbers.
 data Tried { is_older: Bool, first: Int, last: Int, shift: Int, gain: Int }

@@ -15,6 +15,8 @@ run() {
 run 0 "$examples/beam.txt" "$examples/master.txt" --top 1
 diff - out <<'END'
 Dated: 1742 to 1821, supposing 1779 missing.
+The marks don't pin down rings 1 to 27, so the first year could be off.
+The marks don't pin down rings 76 to 79, so the last year could be off.
 
 Rank  First  Last  Score  Overlap  Supposing
    1   1742  1821    225       79  1779 missing
