@@ -3,7 +3,7 @@
 import random
 import ./placement { Pair }
 import ./search
-import ./slide
+import ./slide { Side }
 import ./strip { Strip }
 import ./verdict
 
@@ -15,6 +15,9 @@ const sample_years = 100
 type Part = middle_half | anywhere | near_an_end
 
 type Tree = whole | lacks_a_ring(Part) | lacks_a_run | doubles_a_ring(Part) | from_elsewhere
+
+// Counts the ends of the dated trees, of which each has two.
+data Ends { off: Int = 0, off_unwarned: Int = 0, right_but_warned: Int = 0 }
 
 data Tally { right: Int = 0, undated: Int = 0, a_year_off: Int = 0, wrong: Int = 0 }
 
@@ -72,8 +75,8 @@ fn grow(tree: Tree, climate: [F64], edit rng: random.Rng) -> List<F64> {
   widths
 }
 
-fn date_forest(tree: Tree) -> Tally {
-  var rng = random.new(1), tally = Tally {}
+fn date_forest(tree: Tree) -> (Tally, Ends) {
+  var rng = random.new(1), tally = Tally {}, ends = Ends {}
   for _ in 0..trees {
     var climate = List<F64>()
     for _ in 0..master_years { climate.push(noise(edit rng)) }
@@ -82,75 +85,101 @@ fn date_forest(tree: Tree) -> Tally {
 
     pair = Pair(plot(widths, 4, 1), plot(climate, 5, 0))
     ranked = verdict.candidates(pair, 2)
-    error = max(
-      (ranked[0].placement.first_year - start).abs(),
-      (ranked[0].last_year - (start + sample_years - 1)).abs(),
-    )
     past_limit = search.best_past_limit(pair, ranked[0], 2)
     gap = slide.possible_break(pair, ranked[0].placement)
     if not verdict.doubts(ranked, 30, past_limit, gap).is_empty() {
       tally.undated += 1
-    } else if tree == :from_elsewhere or error > 1 {
+      continue
+    }
+
+    first_error = (ranked[0].placement.first_year - start).abs()
+    last_error = (ranked[0].last_year - (start + sample_years - 1)).abs()
+    error = max(first_error, last_error)
+    if tree == :from_elsewhere or error > 1 {
       tally.wrong += 1
     } else if error == 1 {
       tally.a_year_off += 1
     } else {
       tally.right += 1
     }
+
+    for (side, years_off) in [(Side.older, first_error), (Side.newer, last_error)] {
+      is_warned = slide.loose_end(pair, ranked[0].placement, side) is not none
+      if tree == :from_elsewhere or years_off > 0 {
+        ends.off += 1
+        if not is_warned { ends.off_unwarned += 1 }
+      } else if is_warned {
+        ends.right_but_warned += 1
+      }
+    }
   }
 
-  tally
+  (tally, ends)
 }
 
 // README.md quotes these counts.
 test "whole trees" {
   set_time_limit(120s)
-  expect date_forest(:whole) == Tally { right: 186, undated: 13, a_year_off: 1 }
+  (tally, ends) = date_forest(:whole)
+  expect tally == Tally { right: 186, undated: 13, a_year_off: 1 }
+  expect ends == Ends { off: 1, off_unwarned: 0, right_but_warned: 338 }
 }
 
 test "trees that lack a ring anywhere" {
   set_time_limit(120s)
-  expect date_forest(:lacks_a_ring(:anywhere)) == Tally { right: 132, undated: 45, a_year_off: 23 }
+  (tally, ends) = date_forest(:lacks_a_ring(:anywhere))
+  expect tally == Tally { right: 132, undated: 45, a_year_off: 23 }
+  expect ends == Ends { off: 23, off_unwarned: 0, right_but_warned: 255 }
 }
 
 test "trees that lack a ring in their middle half" {
   set_time_limit(120s)
-  expect date_forest(:lacks_a_ring(:middle_half))
-    == Tally { right: 169, undated: 27, a_year_off: 4 }
+  (tally, ends) = date_forest(:lacks_a_ring(:middle_half))
+  expect tally == Tally { right: 169, undated: 27, a_year_off: 4 }
+  expect ends == Ends { off: 4, off_unwarned: 0, right_but_warned: 309 }
 }
 
 // Too few marks lie beyond such a ring to pay its penalty, so that end is often dated a year off.
 test "trees that lack a ring near an end" {
   set_time_limit(120s)
-  expect date_forest(:lacks_a_ring(:near_an_end))
-    == Tally { right: 20, undated: 72, a_year_off: 107, wrong: 1 }
+  (tally, ends) = date_forest(:lacks_a_ring(:near_an_end))
+  expect tally == Tally { right: 20, undated: 72, a_year_off: 107, wrong: 1 }
+  expect ends == Ends { off: 108, off_unwarned: 2, right_but_warned: 129 }
 }
 
 // The shorter side may have too few marks to gain 100, and then the longer one dates the whole
 // tree.
 test "trees that lack six rings in a row" {
   set_time_limit(120s)
-  expect date_forest(:lacks_a_run) == Tally { undated: 177, wrong: 23 }
+  (tally, ends) = date_forest(:lacks_a_run)
+  expect tally == Tally { undated: 177, wrong: 23 }
+  expect ends == Ends { off: 23, off_unwarned: 1, right_but_warned: 21 }
 }
 
 test "trees with a doubled ring anywhere" {
   set_time_limit(120s)
-  expect date_forest(:doubles_a_ring(:anywhere))
-    == Tally { right: 141, undated: 27, a_year_off: 31, wrong: 1 }
+  (tally, ends) = date_forest(:doubles_a_ring(:anywhere))
+  expect tally == Tally { right: 141, undated: 27, a_year_off: 31, wrong: 1 }
+  expect ends == Ends { off: 32, off_unwarned: 0, right_but_warned: 287 }
 }
 
 test "trees with a doubled ring in their middle half" {
   set_time_limit(120s)
-  expect date_forest(:doubles_a_ring(:middle_half)) == Tally { right: 179, undated: 21 }
+  (tally, ends) = date_forest(:doubles_a_ring(:middle_half))
+  expect tally == Tally { right: 179, undated: 21 }
+  expect ends == Ends { off: 0, off_unwarned: 0, right_but_warned: 330 }
 }
 
 test "trees with a doubled ring near an end" {
   set_time_limit(120s)
-  expect date_forest(:doubles_a_ring(:near_an_end))
-    == Tally { right: 34, undated: 69, a_year_off: 97 }
+  (tally, ends) = date_forest(:doubles_a_ring(:near_an_end))
+  expect tally == Tally { right: 34, undated: 69, a_year_off: 97 }
+  expect ends == Ends { off: 97, off_unwarned: 0, right_but_warned: 153 }
 }
 
 test "trees that aren't in the master" {
   set_time_limit(120s)
-  expect date_forest(:from_elsewhere) == Tally { undated: 197, wrong: 3 }
+  (tally, ends) = date_forest(:from_elsewhere)
+  expect tally == Tally { undated: 197, wrong: 3 }
+  expect ends == Ends { off: 6, off_unwarned: 0, right_but_warned: 0 }
 }
