@@ -2,9 +2,10 @@
 # Dates 5,000 rings against 14,000 years, which are about the oldest tree and the longest master.
 set -eu
 
-# Types the years from $1 to $2, apart from the year $3, with the first column labeled $4.
+# Types the years from $1 to $2, with the first column labeled $4. It leaves out the year $3, or a run
+# of $5 years from there.
 type_strip() {
-  awk -v from="$1" -v to="$2" -v missing="$3" -v label="$4" '
+  awk -v from="$1" -v to="$2" -v missing="$3" -v label="$4" -v lost="${5:-1}" '
     function end_row(    level, at, line) {
       line = sprintf("%6d ", label)
       for (at = 0; at < size; at++) line = line "-"
@@ -24,7 +25,8 @@ type_strip() {
       for (year = -11999; year <= to; year++) {
         seed = seed * 16807 % 2147483647
         height = year == -500 ? 3 : seed % 12
-        if (year >= from && year != missing) row[size++] = height <= 3 ? height : 0
+        is_lost = year >= missing && year < missing + lost
+        if (year >= from && !is_lost) row[size++] = height <= 3 ? height : 0
         if (size == 70) end_row()
       }
       if (size > 0) end_row()
@@ -35,3 +37,11 @@ type_strip -11999 2000 9999 -11999 > master
 type_strip -3000 2000 -500 1 > sample
 "$PROGRAM" sample master > out
 [ "$(head -n 1 out)" = "Dated: -3000 to 2000, supposing -500 missing." ] || { head out; exit 1; }
+
+# The same tree, with eight rings lost at a break. The best candidate supposes two of them.
+type_strip -3000 2000 1500 1 8 > sample
+code=0
+"$PROGRAM" sample master > out || code=$?
+[ "$code" = 1 ] || { echo "broken core: exit code $code, not 1"; exit 1; }
+grep -q '^Possible break: rings 4511 to 4993 would gain 4936 points 6 years later' out ||
+  { head out; exit 1; }
