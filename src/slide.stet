@@ -179,12 +179,6 @@ fn slides_by(pair: Pair, years: [Int?], side: Side, shift: Int) -> List<Slide> {
 
   var found = List<Slide>(), gain = 0
   for rings in 1..years.size {
-    invariant every piece: Piece {
-      if piece.side == side and 0 < piece.rings < rings {
-        any slide in found { slide.piece == piece }
-      }
-    }
-
     invariant every placement: Placement {
       if are_own_years(years, placement) {
         gain == stated_gain(pair, placement, Piece { side, rings: rings - 1 }, shift)
