@@ -2,8 +2,8 @@
 # Dates 5,000 rings against 14,000 years, which are about the oldest tree and the longest master.
 set -eu
 
-# Types the years from $1 to $2, with the first column labeled $4. It leaves out the year $3, or a run
-# of $5 years from there.
+# Types the years from $1 to $2, with the first column labeled $4. It leaves out the year $3, or a
+# run of $5 years from there.
 type_strip() {
   awk -v from="$1" -v to="$2" -v missing="$3" -v label="$4" -v lost="${5:-1}" '
     function end_row(    level, at, line) {
