@@ -1,7 +1,8 @@
 # Notes
 
 ## Open questions about the spec
-None.
+- Should a copy that's typed at another scale, or with a ring cut off, be refused too? Only equal
+  heights are, as the ticket says. Any other copy counts as a second witness, and can add years.
 
 ## Rules that must always hold
 1. An empty column counts as a ring, even at the start or the end of a row.
@@ -13,6 +14,10 @@ None.
 7. I'm never given a date when a piece of my sample would gain 100 points across a gap of 2 to 10
    years.
 8. A date names every ring that a slide of one year could move for a loss of under 20 points.
+9. An undated sample never changes a site's new master, and no year is added to it on the word of
+   one sample.
+10. The order of a site's samples changes no verdict, and nothing in the new master.
+11. The output of `--site` always reads back as the master that was built, year for year.
 
 ## Other rules
 - Years are astronomical: there's a year 0, which is 1 BC. A label has to fit in 32 bits.
@@ -38,3 +43,8 @@ None.
 - The two loose ends are both named even if their rings overlap. An undated verdict names neither.
 - If an edit can move to another year for a loss of fewer than 20 points, the earliest and latest
   such years are shown. That doesn't make the sample undated, since its first and last years stand.
+- In a site's headings, an LF or a CR in a file's name is written `\n` or `\r`, for rule 11. Every
+  other byte is as given. Standard input is `-` there, and "standard input" in an error.
+- A site whose new master would have a year that doesn't fit in 32 bits is refused, for rule 11.
+- A site's files are read in order, and only the first mistake is reported. Copies are looked for
+  after that, whatever their labels and wrapping, and only the first pair is named.
