@@ -14,6 +14,9 @@ pub data Settings { max_edits: search.EditLimit, min_overlap: Count, top: Count,
 
 pub data Report { is_dated: Bool, text: Text }
 
+// `listed` has the candidates in the ranking. If the sample is dated, the first is its date.
+pub data Summary { is_dated: Bool, listed: List<Candidate>, text: Text }
+
 // Whether none of README.md's five reasons to leave a sample undated applies.
 spec fn is_beyond_doubt(
   pair: Pair,
@@ -112,6 +115,21 @@ pub fn crossdate(sample: Strip, master: Strip, settings: Settings) -> Report {
   }
 
   pair = Pair(sample, master)
+  Summary { is_dated, listed, text: opening } = summarize(pair, sample, settings)
+  var text = opening + "\n{drawing.legend}\n"
+  for at, candidate in listed {
+    invariant if is_dated { warns_of_loose_rings(text, pair, listed[0].placement) }
+    invariant if at >= 1 { shows(text, 1, listed[0]) }
+    invariant if at >= 2 { shows(text, 2, listed[1]) }
+
+    text.add(section(at + 1, candidate, pair, sample, master, settings.width))
+  }
+
+  Report { is_dated, text }
+}
+
+// The verdict and the ranking, which are all of a report but its drawings.
+pub fn summarize(pair: Pair, sample: Strip, settings: Settings) -> Summary {
   ranked = verdict.candidates(pair, settings.max_edits)
   past_limit = search.best_past_limit(pair, ranked[0], settings.max_edits)
   gap = slide.possible_break(pair, ranked[0].placement)
@@ -133,16 +151,7 @@ pub fn crossdate(sample: Strip, master: Strip, settings: Settings) -> Report {
     text.add("There are more near ties than these. Raise --top to list them.\n")
   }
 
-  text.add("\n{drawing.legend}\n")
-  for at, candidate in listed {
-    invariant if doubts.is_empty() { warns_of_loose_rings(text, pair, listed[0].placement) }
-    invariant if at >= 1 { shows(text, 1, listed[0]) }
-    invariant if at >= 2 { shows(text, 2, listed[1]) }
-
-    text.add(section(at + 1, candidate, pair, sample, master, settings.width))
-  }
-
-  Report { is_dated: doubts.is_empty(), text }
+  Summary { is_dated: doubts.is_empty(), listed, text }
 }
 
 // A candidate's heading, its edits and its drawing.

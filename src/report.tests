@@ -315,3 +315,15 @@ test "all the dates in a verdict follow from the missing and doubled rings that 
     if words.has("--edits") { expect line.ends_with("Raise --edits to {edits.size}.") }
   }
 }
+
+test "a summary is the report, up to the blank line above its legend" (seed: u16, top: Top) {
+  set_time_limit(120s)
+  (rings, years) = cut_sample(seed)
+  sample = Strip { first_number: 1, heights: rings }
+  master = Strip { first_number: 1700, heights: years }
+  settings = Settings { ..usual, top }
+  summary = summarize(Pair(sample, master), sample, settings)
+  report = crossdate(sample, master, settings)
+  expect summary.is_dated == report.is_dated
+  expect summary.text == report.text.cut_text("\nThe sample is above").0
+}
