@@ -1,0 +1,66 @@
+// Builds a site's new master from the says of the given master and of the dated samples.
+import ./score
+import ./strip { Strip }
+import ./witness { Witness }
+
+// How many says it takes to add a year.
+const min_says = 2
+
+// A year's height is its mean strength divided by this.
+const strength_per_stroke = 3
+
+// How many of the samples have a say in a year.
+pub spec fn voices(samples: [Witness], year: Int) -> Int {
+  samples.count(sample => sample.say(year) is not none)
+}
+
+// Whether a height is a third of the mean of a year's says, to the nearest whole number, halves up.
+spec fn is_stated_height(height: Int, given: Size?, samples: [Witness], year: Int) -> Bool {
+  count = voices(samples, year) + if given is none { 0 } else { 1 }
+  total = samples.sum(sample => sample.say(year) else 0) + (given else 0)
+  3 * count * (2 * height - 1) <= 2 * total < 3 * count * (2 * height + 1)
+}
+
+pub fn build(master: Strip, samples: [Witness]) -> Strip {
+  spec master_stop = master.first_number + master.heights.size
+
+  // It has all of the master's years, and no year is added on the word of one sample.
+  claim result.first_number <= master.first_number
+  claim result.first_number + result.heights.size >= master_stop
+  claim every year in result.first_number..result.first_number + result.heights.size {
+    master.first_number <= year < master_stop or voices(samples, year) >= 2
+  }
+
+  // It grows as far as it can.
+  claim voices(samples, result.first_number - 1) < 2
+  claim voices(samples, result.first_number + result.heights.size) < 2
+
+  claim every at, height in result.heights {
+    year = result.first_number + at
+    given = score.strengths(master.heights).get(year - master.first_number)
+    is_stated_height(height, given, samples, year)
+  }
+
+  var first = master.first_number, stop = first + master.heights.size
+  while says_in(samples, first - 1).size >= min_says { first -= 1 }
+  while says_in(samples, stop).size >= min_says { stop += 1 }
+
+  strengths = score.strengths(master.heights)
+  heights = List.filled_by(stop - first, at => {
+    var says = says_in(samples, first + at)
+    if strengths.get(first + at - master.first_number) is some(given) { says.push(given) }
+    height_for(says)
+  })
+
+  Strip { first_number: first, heights }
+}
+
+fn says_in(samples: [Witness], year: Int) -> List<Size> {
+  samples.filter_map(sample => sample.say(year))
+}
+
+// Adding half of the divisor rounds to the nearest height, with halves going up.
+fn height_for(says: [Size]) -> Size {
+  divisor = strength_per_stroke * says.size
+  (2 * says.sum() + divisor) / (2 * divisor)
+}
