@@ -31,6 +31,15 @@ pub fn draw(sample: Strip, master: Strip, placement: Placement, width: Int) -> T
   rows.join("\n")
 }
 
+// Draws a master by itself, as it would be typed, in rows of `width` years.
+pub fn draw_master(master: Strip, width: Int) -> Text {
+  require width > 0
+
+  cells = List.filled_by(master.heights.size, at => year_cell(master, master.first_number + at))
+  margin = cells.map(cell => label(cell).size).max() else panic("a master has at least one year")
+  cells.chunks(width).map(part => draw_hanging(part, margin).join("\n") + "\n").join("\n")
+}
+
 spec fn rings_drawn(columns: [Column]) -> Int {
   columns.count(column => column.sample.symbol != 'M')
 }

@@ -44,6 +44,18 @@ test "a wrap may fall between the halves of a doubled ring" {
   ]
 }
 
+test "a master by itself has its left labels as wide as its longest year" {
+  expect draw_master(master(), 4).lines() == [
+    " 998 --+- 1001",
+    "     | |",
+    "       |",
+    "",
+    "1002 --- 1004",
+    "       |",
+  ]
+  expect draw_master(master(), 60).starts_with(" 998 --+---- 1004\n")
+}
+
 type Height = Int where 0 <= it <= 3
 type Width = Int where 1 <= it <= 9
 type Wood = single(Height) | absent | twice(Height, Height)

@@ -1,0 +1,53 @@
+// Dates a whole site, and words the answer so that it's a master for later runs.
+import ./drawing
+import ./report { Report, Settings }
+import ./rounds { Outcome }
+import ./strip { Strip }
+
+// The new master has a year that no label could give, so it wouldn't read back.
+pub data YearOutOfRange { year: Int }
+
+// `names` has the name of each sample's file. The site is dated if every sample is.
+pub fn crossdate(names: [Text], samples: [Strip], master: Strip, settings: Settings) -> Report {
+  require names.size == samples.size
+
+  spec found = rounds.date_site(samples, master, settings)
+  claim if succeeds {
+    result.is_dated == found.outcomes.all(outcome => outcome.is_dated())
+  }
+
+  // The output reads back as the master that was built. This is checked on every call.
+  claim if succeeds { read_back(result.text) == found.master }
+
+  site = rounds.date_site(samples, master, settings)
+  for year in [site.master.first_number, site.master.first_number + site.master.heights.size - 1] {
+    if i32.of(year) is none { fail YearOutOfRange { year } }
+  }
+
+  var text = ""
+  for at, outcome in site.outcomes { text.add("{section(names[at], outcome)}\n") }
+
+  dated = site.outcomes.count(outcome => outcome.is_dated())
+  added = site.master.heights.size - master.heights.size
+  text.add("# Samples dated: {dated} of {samples.size}. Years added: {added}.\n")
+  text.add(drawing.draw_master(site.master, settings.width))
+  if read_back(text) != site.master { panic("the output doesn't read back as the new master") }
+
+  Report { is_dated: dated == samples.size, text }
+}
+
+// A sample's heading and summary, as comments.
+fn section(name: Str, outcome: Outcome) -> Text {
+  // An LF would end the comment, and a strip with a bare CR is refused.
+  one_line = name.replace("\n", `\n`).replace("\r", `\r`)
+  var text = "# {one_line}, round {outcome.round}\n"
+  for line in outcome.summary.lines() {
+    text.add(if line.is_empty() { "#\n" } else { "# {line}\n" })
+  }
+
+  text
+}
+
+fn read_back(text: Str) -> Strip? {
+  strip.read(text, :master) catch _ { none }
+}

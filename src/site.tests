@@ -1,0 +1,72 @@
+const usual = Settings { max_edits: 2, min_overlap: 30, top: 1, width: 60 }
+
+// Forty rings, which don't resemble themselves at any other offset.
+const pattern: List<Size> = [
+  2, 0, 0, 3, 1, 0, 0, 0, 0, 2, 0, 3, 0, 0, 0, 0, 0, 0, 3, 0,
+  0, 0, 1, 2, 0, 0, 0, 3, 0, 0, 0, 0, 0, 2, 0, 1, 0, 0, 0, 3,
+]
+
+fn sample(heights: List<Size>) -> Strip { Strip { first_number: 1, heights } }
+
+// Two samples, which add two years at each end of a master of forty.
+fn grown_from(first_number: Int) -> Report {
+  samples = [sample([1, 0] + pattern + [0, 1]), sample([2, 0] + pattern + [0, 2])]
+  crossdate(["a", "b"], samples, Strip { first_number, heights: pattern }, usual)
+}
+
+fn one_ring_named(name: Text) -> Text {
+  crossdate([name], [sample([2])], Strip { first_number: 1700, heights: [1] }, usual).text
+}
+
+test "a sample's summary is a comment, and the totals come just above the master" {
+  expect one_ring_named("a.txt").lines() == [
+    "# a.txt, round 1",
+    "# Undated.",
+    "# Short overlap: the best candidate compares 1 year, and a date needs 30.",
+    "# Weak match: the best candidate scores 30, and a date needs 150.",
+    "#",
+    "# Rank  First  Last  Score  Overlap  Supposing",
+    "#    1   1700  1700     30        1  -",
+    "",
+    "# Samples dated: 0 of 1. Years added: 0.",
+    "1700 + 1700",
+    "     |",
+    "     |",
+    "     |",
+  ]
+}
+
+test "the years added at both ends are counted" {
+  report = grown_from(1700)
+  expect report.is_dated
+  expect report.text.contains("\n\n# Samples dated: 2 of 2. Years added: 4.\n1698 --+")
+}
+
+test "a line break in a file's name can't add a row to the master" {
+  expect one_ring_named("a\n1699 -\n\n#").starts_with("# a\\n1699 -\\n\\n#, round 1\n")
+  expect one_ring_named("a\rb\t\\é").starts_with("# a\\rb\t\\é, round 1\n")
+}
+
+test "a master may grow to the first and last years that a label can give, and no further" {
+  expect grown_from(-2147483646).text.contains("\n-2147483648 ")
+  expect grown_from(-2147483647) fails YearOutOfRange { year: -2147483649 }
+  expect grown_from(2147483606).text.contains(" 2147483647\n")
+  expect grown_from(2147483607) fails YearOutOfRange { year: 2147483648 }
+}
+
+type Height = Int where 0 <= it <= 9
+type Heights = List<Height> where 1 <= it.size <= 20
+
+test "the output reads back as the new master, with any name and at any width" (
+  name: Text,
+  rings: Heights,
+  years: Heights,
+  first_number: i16,
+  width: report.Count,
+) {
+  samples = [sample(rings.map(height => Size(height)))]
+  master = Strip { first_number, heights: years.map(height => Size(height)) }
+  settings = Settings { ..usual, width }
+  expect strip.read(crossdate([name], samples, master, settings).text, :master)
+    == rounds.date_site(samples, master, settings).master
+}
