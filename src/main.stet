@@ -1,24 +1,30 @@
 // crossdate SAMPLE MASTER
+// crossdate --site SAMPLE... MASTER
 import cli
 import io
 import system
-import ./report { Count }
+import ./report { Count, Report }
 import ./search { EditLimit }
+import ./site
 import ./strip { Role, Strip }
 
 // Dates a skeleton plot by sliding it along a master plot. A strip is typed as strokes on a
 // baseline that has one - for each ring, with a blank line between its rows. A master's baseline
 // starts with its first year. Exits with 0 if the sample is dated, and with 1 if it's undated.
+// With --site, it exits with 0 only if every sample is dated.
 data Options {
-  sample: cli.FileOrDash,   // the strip to date, or - for standard input
+  samples: Files,           // the strip to date (one or more with --site), or - for standard input
   master: cli.FileOrDash,   // the dated strip, or - for standard input
+  site: Bool,               // date the samples in rounds, and print the new master that they build
   edits: EditLimit = 2,     // the most missing or doubled rings to suppose
   min_overlap: Count = 30,  // the fewest compared years that can give a date
   top: Count = 3,           // how many candidates to list
   width: Count = 60,        // how many columns to draw in a row
-}
+} where site or samples.size == 1, "too many arguments for SAMPLE MASTER: expected 2"
 
-Options is cli.Cli { sample as "SAMPLE", master as "MASTER" }
+type Files = List<cli.FileOrDash> where it.size > 0
+
+Options is cli.Cli { samples as "SAMPLE", master as "MASTER" }
 
 const exit_dated: u8 = 0
 const exit_undated: u8 = 1
@@ -27,61 +33,33 @@ const exit_lost_output: u8 = 3
 
 type BadInput { message: Text }
 
+fn name_in_errors(file: cli.FileOrDash) -> Str {
+  if file.path() is none { "standard input" } else { file.text() }
+}
+
 fn read_strip(file: cli.FileOrDash, role: Role) -> Strip {
-  name = if file.path() is none { "standard input" } else { file.text() }
   bytes = io.reader_or_stdin(file.path()).read_all() catch e {
     fail BadInput { message: "{e.unquoted()}" }
   }
 
   // Only a comment can hold anything but ASCII, so its encoding doesn't matter.
   strip.read(bytes.utf8_lossy(), role) catch typo {
-    fail BadInput { message: "{name}: {typo.message()}" }
+    fail BadInput { message: "{name_in_errors(file)}: {typo.message()}" }
   }
 }
 
-fn read_strips(options: Options) -> (Strip, Strip) {
-  if options.sample.path() is none and options.master.path() is none {
+fn read_strips(options: Options) -> (List<Strip>, Strip) {
+  if (options.samples + [options.master]).count(file => file.path() is none) > 1 {
     fail BadInput { message: "only one of the strips can come from standard input" }
   }
 
-  (read_strip(options.sample, :sample), read_strip(options.master, :master))
+  var samples = List<Strip>()
+  for file in options.samples { samples.push(read_strip(file, :sample)) }
+  (samples, read_strip(options.master, :master))
 }
 
-fn main() -> u8 {
-  // An exit code of 0 or 1 is the verdict of a report, which was printed whole.
-  claim if result <= 1 {
-    any report.crossdate(_, _, _) returned answer {
-      (result == 0) == answer.is_dated and io.printed() == answer.text
-    }
-  }
-
-  // Any other code means that something failed.
-  claim if result > 1 {
-    (result == 2 and (cli.read failed _ or read_strips failed _))
-      or (result == 3 and io.with_stdout failed _)
-  }
-
-  // The report is on the user's own strips and settings.
-  claim before report.crossdate(sample, master, settings) {
-    any cli.read<Options>(_, _, _, _, _) returned options {
-      settings.max_edits == options.edits
-        and settings.min_overlap == options.min_overlap
-        and settings.top == options.top
-        and settings.width == options.width
-        and (any read_strip(file, role) returned strip {
-          file == options.sample and role == :sample and strip == sample
-        })
-        and (any read_strip(file, role) returned strip {
-          file == options.master and role == :master and strip == master
-        })
-    }
-  }
-
-  options = cli.read<Options>("crossdate") catch e { return cli.report(e) }
-  (sample, master) = read_strips(options) catch e {
-    return io.report(exit_bad_input, "crossdate: {system.unquoted_line(e.message)}")
-  }
-
+fn date_files(options: Options) -> Report {
+  (samples, master) = read_strips(options)
   settings = report.Settings {
     max_edits: options.edits,
     min_overlap: options.min_overlap,
@@ -89,8 +67,77 @@ fn main() -> u8 {
     width: options.width,
   }
 
-  answer = report.crossdate(sample, master, settings)
-  io.with_stdout(add => add(answer.text)) catch e {
+  if not options.site { return report.crossdate(samples[0], master, settings) }
+
+  names: List<Text> = options.samples.map(file => "{file.text()}")
+  site.crossdate(names, samples, master, settings) catch e {
+    reason = "the new master would reach the year {e.year}, which no label can hold"
+    fail BadInput { message: "{name_in_errors(options.master)}: {reason}" }
+  }
+}
+
+spec fn Options.has_settings(self, settings: report.Settings) -> Bool {
+  settings.max_edits == @edits
+    and settings.min_overlap == @min_overlap
+    and settings.top == @top
+    and settings.width == @width
+}
+
+spec fn was_read(from: cli.FileOrDash, wanted: Role, found: Strip) -> Bool {
+  any read_strip(file, role) returned strip { file == from and role == wanted and strip == found }
+}
+
+fn main() -> u8 {
+  // An exit code of 0 or 1 is the verdict of a report, which was printed whole.
+  claim if result <= 1 {
+    (any report.crossdate(_, _, _) returned answer {
+      (result == 0) == answer.is_dated and io.printed() == answer.text
+    })
+      or (any site.crossdate(_, _, _, _) returned answer {
+        (result == 0) == answer.is_dated and io.printed() == system.raw_name_bytes(answer.text)
+      })
+  }
+
+  // Any other code means that something failed.
+  claim if result > 1 {
+    (result == 2 and (cli.read failed _ or read_strips failed _ or site.crossdate failed _))
+      or (result == 3 and io.with_stdout failed _)
+  }
+
+  // The report is on the user's own strips and settings.
+  claim before report.crossdate(sample, master, settings) {
+    any cli.read<Options>(_, _, _, _, _) returned options {
+      not options.site
+        and options.has_settings(settings)
+        and options.samples.size == 1
+        and was_read(options.samples[0], :sample, sample)
+        and was_read(options.master, :master, master)
+    }
+  }
+
+  claim before site.crossdate(_, samples, master, settings) {
+    any cli.read<Options>(_, _, _, _, _) returned options {
+      options.site
+        and options.has_settings(settings)
+        and options.samples.size == samples.size
+        and (every at, sample in samples { was_read(options.samples[at], :sample, sample) })
+        and was_read(options.master, :master, master)
+    }
+  }
+
+  options = cli.read<Options>("crossdate") catch e {
+    // cli would ask for "at least 2", but more than two are only allowed with --site.
+    too_few = cli.invalid("crossdate", "too few arguments for SAMPLE MASTER: expected 2")
+    return cli.report(if e.reason == :too_few { too_few } else { e })
+  }
+
+  answer = date_files(options) catch e {
+    return io.report(exit_bad_input, "crossdate: {system.unquoted_line(e.message)}")
+  }
+
+  // A site's headings have the names of its files, which needn't be UTF-8.
+  output = if options.site { system.raw_name_bytes(answer.text) } else { answer.text.into_bytes() }
+  io.with_stdout(add => add(output)) catch e {
     return io.report(exit_lost_output, "crossdate: the output is incomplete: {e}")
   }
 

@@ -1,5 +1,5 @@
 // These tests run the real main on a simulated machine.
-import server/scenarios { CommandResult, run_command, write_file }
+import server/scenarios { CommandResult, read_file, run_command, write_file }
 
 const master: [u8] = embed "../examples/master.txt"
 const beam: [u8] = embed "../examples/beam.txt"
@@ -370,4 +370,95 @@ test "a piece that would gain 99 points is no break, but may be loose" with scen
        1   1705  1784    380       80  -
     """
   expect_answer(rings, years, 0, expected)
+}
+
+const site_files = embed "../examples/site/"
+
+fn with_site(scene: fn()) {
+  scenarios.run(main, autostart: false, files: site_files, scene)
+}
+
+fn printed(exit_code: u8, lines: Str) -> CommandResult {
+  CommandResult { exit_code, stdout: "{lines}\n" }
+}
+
+test "a site's new master dates a sample in round 2" with scenarios {
+  expected = """
+    # north.txt, round 1
+    # Dated: 1660 to 1759, supposing 1730 missing.
+    # The rings before 1700 lie outside the master, so they're only counted.
+    # The marks don't pin down rings 1 to 44, so the first year could be off.
+    # The marks don't pin down ring 99, so the last year could be off.
+    #
+    # Rank  First  Last  Score  Overlap  Supposing
+    #    1   1660  1759    369       59  1730 missing
+
+    # south.txt, round 1
+    # Dated: 1668 to 1749.
+    # The rings before 1700 lie outside the master, so they're only counted.
+    # The marks don't pin down rings 1 to 35, so the first year could be off.
+    # The marks don't pin down rings 80 to 82, so the last year could be off.
+    #
+    # Rank  First  Last  Score  Overlap  Supposing
+    #    1   1668  1749    347       50  -
+
+    # sill.txt, round 2
+    # Dated: 1650 to 1711.
+    # The rings before 1668 lie outside the master, so they're only counted.
+    # The marks don't pin down rings 1 to 32, so the first year could be off.
+    #
+    # Rank  First  Last  Score  Overlap  Supposing
+    #    1   1650  1711    213       44  -
+
+    # Samples dated: 3 of 3. Years added: 40.
+    1660 +---------+---------+---------+---------+---------+--------- 1719
+         | ||||               ||      |     |       |    || |   ||
+         | || |               ||      |     |       |    || |    |
+           |  |               ||      |     |             | |    |
+              |               ||      |                   |      |
+              |                                           |      |
+                                                          |
+                                                          |
+
+    1720 +---------+---------+---------+---------+---------+--------- 1779
+         ||   || | |       || |   ||  || ||  | |  ||   ||         |
+         ||   || | |       |      ||  || ||  | |  ||   ||         |
+               | | |       |          || ||  | |   |   ||         |
+                 | |       |          |  |   | |       |          |
+                   |                  |      | |       |          |
+                   |                                   |
+                   |
+    """
+  with_site(() => {
+    expect run_command("--site north.txt south.txt sill.txt master.txt --top 1")
+      == printed(0, expected)
+  })
+}
+
+test "without --site, there's exactly one sample" with scenarios {
+  with_examples(() => {
+    expect run_command("beam splinter master")
+      == refusal("too many arguments for SAMPLE MASTER: expected 2 (see --help)")
+    expect run_command(each("", "beam", "--site master"))
+      == refusal("too few arguments for SAMPLE MASTER: expected 2 (see --help)")
+  })
+}
+
+test "bad input in any of a site's files is refused, and nothing is printed" with scenarios {
+  with_site(() => {
+    south = read_file("south.txt") else panic("no example")
+    write_file("south.txt", south.replace("+ 60", "+ 59"))
+    expect run_command("--site north.txt south.txt master.txt")
+      == refusal("south.txt: line 8: the label says 59, but counting the columns gives 60")
+    expect run_command("--site north.txt lost master.txt")
+      == refusal("lost: no such file or folder")
+    expect run_command("--site north.txt -", input: "---") == refusal(
+      "standard input: line 1: a master's first baseline needs its first year, as in 1700 -----"
+    )
+    expect run_command(each("--site - north.txt - master.txt", "--site north.txt - -"))
+      == refusal("only one of the strips can come from standard input")
+    expect run_command("--site north.txt -", input: "2147483647 --") == refusal(
+      "standard input: the new master would reach the year 2147483648, which no label can hold"
+    )
+  })
 }

@@ -55,3 +55,16 @@ if [ -w /dev/full ]; then
   "$PROGRAM" "$examples/beam.txt" "$examples/master.txt" > /dev/full 2> err || code=$?
   [ "$code" = 3 ] || { echo "lost output: exit code $code, not 3"; exit 1; }
 fi
+
+if [ -w /dev/full ]; then
+  code=0
+  "$PROGRAM" --site "$examples/beam.txt" "$examples/master.txt" > /dev/full 2> err || code=$?
+  [ "$code" = 3 ] || { echo "a site's lost output: exit code $code, not 3"; exit 1; }
+fi
+
+# A name that isn't UTF-8 is printed as it was given, where the file system allows one.
+name=$(printf 'G\366ttingen')
+if cp "$examples/beam.txt" "$name" 2> err; then
+  run 0 --site "$name" "$examples/master.txt"
+  [ "$(head -n 1 out)" = "# $name, round 1" ] || { head -n 1 out; exit 1; }
+fi

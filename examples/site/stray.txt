@@ -1,0 +1,7 @@
+# A made-up timber from somewhere else
+
+                      |      |       |             |
+         |       |    |  |   |       |             |
+         |     | |    |  |   |       |    |        |
+         ||    | |    |  |   |       |    |  |   | |
+1 ---------+---------+---------+---------+---------+ 50
