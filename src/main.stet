@@ -26,6 +26,8 @@ type Files = List<cli.FileOrDash> where it.size > 0
 
 Options is cli.Cli { samples as "SAMPLE", master as "MASTER" }
 
+fn Options.files(self) -> List<cli.FileOrDash> { @samples + [@master] }
+
 const exit_dated: u8 = 0
 const exit_undated: u8 = 1
 const exit_bad_input: u8 = 2
@@ -49,7 +51,7 @@ fn read_strip(file: cli.FileOrDash, role: Role) -> Strip {
 }
 
 fn read_strips(options: Options) -> (List<Strip>, Strip) {
-  if (options.samples + [options.master]).count(file => file.path() is none) > 1 {
+  if options.files().count(file => file.path() is none) > 1 {
     fail BadInput { message: "only one of the strips can come from standard input" }
   }
 
@@ -70,9 +72,22 @@ fn date_files(options: Options) -> Report {
   if not options.site { return report.crossdate(samples[0], master, settings) }
 
   names: List<Text> = options.samples.map(file => "{file.text()}")
-  site.crossdate(names, samples, master, settings) catch e {
-    reason = "the new master would reach the year {e.year}, which no label can hold"
-    fail BadInput { message: "{name_in_errors(options.master)}: {reason}" }
+  site.crossdate(names, samples, master, settings) catch refusal {
+    fail BadInput { message: explain(refusal, options) }
+  }
+}
+
+fn explain(refusal: site.Refusal, options: Options) -> Text {
+  match refusal {
+    :copied(first, second) => {
+      files = options.files()
+      both = "{name_in_errors(files[first])} and {name_in_errors(files[second])}"
+      "{both} have the same heights ring for ring, and a copy is no second witness"
+    }
+    :year_out_of_range(year) => {
+      name = name_in_errors(options.master)
+      "{name}: the new master would reach the year {year}, which no label can hold"
+    }
   }
 }
 

@@ -754,3 +754,37 @@ test "a site's output is a master for a later run" with scenarios {
     expect run_command("peg.txt site.txt --top 1") == printed(0, expected)
   })
 }
+
+test "a copy is refused however it's wrapped and labeled, and both files are named" with scenarios {
+  again = """
+            |                |
+            |               ||      |     |
+       | |  |               ||      |     |
+       | || |               ||      |     |    |  |
+    11 ---------+---------+---------+---------+----- 55
+
+           |
+           |      |                               |
+           |      |                    |          |
+           |     ||         | |        |          |
+          || |   ||         | |        |      ||  ||
+    56 ----+---------+---------+---------+---------+ 100
+
+             |
+         |   | |
+         ||  | |
+         ||  | |
+    101 --------- 109
+    """
+  with_site(() => {
+    write_file("again.txt", again)
+    reason = "have the same heights ring for ring, and a copy is no second witness"
+    expect run_command("--site north.txt south.txt again.txt master.txt")
+      == refusal("north.txt and again.txt {reason}")
+    expect run_command("--site sill.txt sill.txt master.txt")
+      == refusal("sill.txt and sill.txt {reason}")
+    expect run_command("--site sill.txt - again.txt", input: again)
+      == refusal("standard input and again.txt {reason}")
+    expect run_command("north.txt again.txt").exit_code == 0
+  })
+}

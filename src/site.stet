@@ -4,8 +4,9 @@ import ./report { Report, Settings }
 import ./rounds { Outcome }
 import ./strip { Strip }
 
-// The new master has a year that no label could give, so it wouldn't read back.
-pub data YearOutOfRange { year: Int }
+pub type Refusal =
+  | copied(first: Size, second: Size)  // positions among the samples, with the master after them
+  | year_out_of_range(Int)             // no label could give it, so the output wouldn't read back
 
 // `names` has the name of each sample's file. The site is dated if every sample is.
 pub fn crossdate(names: [Text], samples: [Strip], master: Strip, settings: Settings) -> Report {
@@ -19,9 +20,14 @@ pub fn crossdate(names: [Text], samples: [Strip], master: Strip, settings: Setti
   // The output reads back as the master that was built. This is checked on every call.
   claim if succeeds { read_back(result.text) == found.master }
 
+  // A copy is never taken for a second witness.
+  claim if succeeds { are_all_different(samples + [master]) }
+
+  if find_copy(samples + [master]) is some((first, second)) { fail Refusal.copied(first, second) }
+
   site = rounds.date_site(samples, master, settings)
   for year in [site.master.first_number, site.master.first_number + site.master.heights.size - 1] {
-    if i32.of(year) is none { fail YearOutOfRange { year } }
+    if i32.of(year) is none { fail Refusal.year_out_of_range(year) }
   }
 
   var text = ""
@@ -34,6 +40,27 @@ pub fn crossdate(names: [Text], samples: [Strip], master: Strip, settings: Setti
   if read_back(text) != site.master { panic("the output doesn't read back as the new master") }
 
   Report { is_dated: dated == samples.size, text }
+}
+
+spec fn are_all_different(strips: [Strip]) -> Bool {
+  every at, later in strips {
+    every earlier in 0..at { strips[earlier].heights != later.heights }
+  }
+}
+
+fn find_copy(strips: [Strip]) -> (Size, Size)? {
+  claim (result is none) == are_all_different(strips)
+  claim if result is some((first, second)) {
+    first < second < strips.size and strips[first].heights == strips[second].heights
+  }
+
+  for at, later in strips {
+    if strips[..at].find_where(other => other.heights == later.heights) is some(earlier) {
+      return (earlier, at)
+    }
+  }
+
+  none
 }
 
 // A sample's heading and summary, as comments.

@@ -49,9 +49,13 @@ test "a line break in a file's name can't add a row to the master" {
 
 test "a master may grow to the first and last years that a label can give, and no further" {
   expect grown_from(-2147483646).text.contains("\n-2147483648 ")
-  expect grown_from(-2147483647) fails YearOutOfRange { year: -2147483649 }
+  expect grown_from(-2147483647) fails :year_out_of_range(-2147483649)
   expect grown_from(2147483606).text.contains(" 2147483647\n")
-  expect grown_from(2147483607) fails YearOutOfRange { year: 2147483648 }
+  expect grown_from(2147483607) fails :year_out_of_range(2147483648)
+}
+
+test "strips that differ by one empty ring, or only in their scale, aren't copies" {
+  expect find_copy([sample([1, 2]), sample([1, 2, 0]), sample([0, 1, 2]), sample([2, 4])]) is none
 }
 
 type Height = Int where 0 <= it <= 9
@@ -67,6 +71,11 @@ test "the output reads back as the new master, with any name and at any width" (
   samples = [sample(rings.map(height => Size(height)))]
   master = Strip { first_number, heights: years.map(height => Size(height)) }
   settings = Settings { ..usual, width }
+  if rings == years {
+    expect crossdate([name], samples, master, settings) fails :copied(0, 1)
+    return
+  }
+
   expect strip.read(crossdate([name], samples, master, settings).text, :master)
     == rounds.date_site(samples, master, settings).master
 }
