@@ -1,5 +1,6 @@
 #!/bin/sh
 # Dates 5,000 rings against 14,000 years, which are about the oldest tree and the longest master.
+# Then it dates a whole site.
 set -eu
 
 # Types the years from $1 to $2, with the first column labeled $4. It leaves out the year $3, or a
@@ -45,3 +46,16 @@ code=0
 [ "$code" = 1 ] || { echo "broken core: exit code $code, not 1"; exit 1; }
 grep -q '^Possible break: rings 4511 to 4993 would gain 4936 points 6 years later' out ||
   { head out; exit 1; }
+
+# A site of 100 samples of 200 rings, on a master of 2,000 years. Each starts 23 years before the
+# last, so the oldest are far outside the master, and the new one has to grow to reach them.
+type_strip 1 2000 9999 1 > master
+: > wanted
+for core in $(seq 100 199); do
+  first=$((1800 - 23 * (core - 100)))
+  type_strip "$first" $((first + 199)) 9999 1 > "core$core"
+  echo "# Dated: $first to $((first + 199))." >> wanted
+done
+"$PROGRAM" --site core* master > site
+grep '^# Dated' site | diff wanted -
+grep -q '^# Samples dated: 100 of 100. Years added: 455.$' site || { grep '^# Samples' site; exit 1; }
