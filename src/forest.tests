@@ -2,6 +2,8 @@
 // answers. The seeds are fixed, so a count only changes when the rules do.
 import random
 import ./placement { Pair }
+import ./report
+import ./rounds { Outcome }
 import ./search
 import ./slide { Side }
 import ./strip { Strip }
@@ -182,4 +184,98 @@ test "trees that aren't in the master" {
   (tally, ends) = date_forest(:from_elsewhere)
   expect tally == Tally { undated: 197, wrong: 3 }
   expect ends == Ends { off: 6, off_unwarned: 0, right_but_warned: 0 }
+}
+
+const sites = 25
+const cores = 20
+const site_years = 300
+
+// A site's master has only its last 150 years, so many cores are mostly or wholly outside it.
+const years_before_master = 150
+
+// Of the wrong dates, `passed_on` counts those from later rounds whose first year is off by just as
+// much as that of an overlapping core from an earlier round.
+data SiteTally { first_round: Tally = Tally {}, last_round: Tally = Tally {}, passed_on: Int = 0 }
+
+// A core's outcome, and its true first year.
+data Core { outcome: Outcome, start: Int }
+
+// How many years too late its first and last rings are dated.
+fn Core.errors(self) -> (Int, Int)? {
+  witness = try @outcome.witness
+  first_error = witness.first_year - @start
+  (first_error, first_error + witness.says.size - sample_years)
+}
+
+fn Tally.add(edit self, errors: (Int, Int)?, is_in_master: Bool) {
+  match errors.map(((first, last)) => max(first.abs(), last.abs())) {
+    none => @undated += 1
+    some(0) if is_in_master => @right += 1
+    some(1) if is_in_master => @a_year_off += 1
+    else => @wrong += 1
+  }
+}
+
+fn Core.repeats_error_of(self, other: Core) -> Bool {
+  some((error, _)) = @errors() else return false
+  error != 0
+    and other.errors()?.0 == error
+    and other.outcome.round < @outcome.round
+    and (other.start - @start).abs() < sample_years
+}
+
+// If the site isn't in the master, its trees share a climate that has nothing to do with that one.
+fn date_sites(tree: Tree, is_in_master: Bool) -> SiteTally {
+  settings = report.Settings { max_edits: 2, min_overlap: 30, top: 1, width: 60 }
+  var rng = random.new(1), tally = SiteTally {}
+  for _ in 0..sites {
+    climate = List.filled_by(site_years, _ => noise(edit rng))
+    recorded = climate.map(weather => if is_in_master { weather } else { noise(edit rng) })
+    master = plot(recorded[years_before_master..], 5, years_before_master)
+    starts = List.filled_by(cores, _ => rng.below(site_years - sample_years))
+    samples = starts.map(start => {
+      plot(grow(tree, climate[start..start + sample_years], edit rng), 4, 1)
+    })
+
+    outcomes = rounds.date_site(samples, master, settings).outcomes
+    site = List.filled_by(cores, at => Core { outcome: outcomes[at], start: starts[at] })
+    for core in site {
+      tally.first_round.add(
+        if core.outcome.round == 1 { core.errors() } else { none },
+        is_in_master,
+      )
+      tally.last_round.add(core.errors(), is_in_master)
+      if site.any(other => core.repeats_error_of(other)) { tally.passed_on += 1 }
+    }
+  }
+
+  tally
+}
+
+// README.md quotes these counts too.
+test "sites of whole trees" {
+  set_time_limit(120s)
+  expect date_sites(:whole, is_in_master: true) == SiteTally {
+    first_round: Tally { right: 245, undated: 255 },
+    last_round: Tally { right: 451, undated: 46, a_year_off: 2, wrong: 1 },
+    passed_on: 0,
+  }
+}
+
+test "sites of trees that each lack a ring" {
+  set_time_limit(120s)
+  expect date_sites(:lacks_a_ring(:anywhere), is_in_master: true) == SiteTally {
+    first_round: Tally { right: 116, undated: 317, a_year_off: 66, wrong: 1 },
+    last_round: Tally { right: 149, undated: 157, a_year_off: 177, wrong: 17 },
+    passed_on: 101,
+  }
+}
+
+test "sites that aren't in the master" {
+  set_time_limit(120s)
+  expect date_sites(:whole, is_in_master: false) == SiteTally {
+    first_round: Tally { undated: 495, wrong: 5 },
+    last_round: Tally { undated: 472, wrong: 28 },
+    passed_on: 22,
+  }
 }
