@@ -3,6 +3,8 @@ import ./score
 import ./strip { Strip }
 import ./witness { Witness }
 
+part proofs/chronology
+
 // How many says it takes to add a year.
 const min_says = 2
 
@@ -11,14 +13,18 @@ const strength_per_stroke = 3
 
 // How many of the samples have a say in a year.
 pub spec fn voices(samples: [Witness], year: Int) -> Int {
-  samples.count(sample => sample.say(year) is not none)
+  samples.count(sample => sample.stated_say(year) is not none)
+}
+
+spec fn total(samples: [Witness], year: Int) -> Int {
+  samples.sum(sample => sample.stated_say(year) else 0)
 }
 
 // Whether a height is a third of the mean of a year's says, to the nearest whole number, halves up.
 spec fn is_stated_height(height: Int, given: Size?, samples: [Witness], year: Int) -> Bool {
   count = voices(samples, year) + if given is none { 0 } else { 1 }
-  total = samples.sum(sample => sample.say(year) else 0) + (given else 0)
-  3 * count * (2 * height - 1) <= 2 * total < 3 * count * (2 * height + 1)
+  sum = total(samples, year) + (given else 0)
+  3 * count * (2 * height - 1) <= 2 * sum < 3 * count * (2 * height + 1)
 }
 
 pub fn build(master: Strip, samples: [Witness]) -> Strip {
@@ -47,20 +53,58 @@ pub fn build(master: Strip, samples: [Witness]) -> Strip {
 
   strengths = score.strengths(master.heights)
   heights = List.filled_by(stop - first, at => {
-    var says = says_in(samples, first + at)
-    if strengths.get(first + at - master.first_number) is some(given) { says.push(given) }
-    height_for(says)
+    height_in(first + at, strengths.get(first + at - master.first_number), samples)
   })
 
   Strip { first_number: first, heights }
 }
 
+// `given` is the master's say, if it has that year.
+fn height_in(year: Int, given: Size?, samples: [Witness]) -> Size {
+  claim is_stated_height(result, given, samples, year)
+
+  var says = says_in(samples, year)
+  if given is some(strength) { says.push(strength) }
+  height_for(says)
+}
+
 fn says_in(samples: [Witness], year: Int) -> List<Size> {
+  claim result.size == voices(samples, year)
+  claim result.sum() == total(samples, year)
+
   samples.filter_map(sample => sample.say(year))
 }
 
 // Adding half of the divisor rounds to the nearest height, with halves going up.
 fn height_for(says: [Size]) -> Size {
+  claim 3 * says.size * (2 * result - 1) <= 2 * says.sum() < 3 * says.size * (2 * result + 1)
+
   divisor = strength_per_stroke * says.size
   (2 * says.sum() + divisor) / (2 * divisor)
+}
+
+// The order of the samples changes nothing in the new master.
+pub proof fn order_is_ignored(master: Strip, a: [Witness], b: [Witness]) {
+  require is_permutation(a, b)
+
+  claim if build(master, a) returns one {
+    if build(master, b) returns other { one == other }
+  }
+
+  if build(master, a) returns one {
+    if build(master, b) returns other {
+      same_says(a, b, one.first_number - 1)
+      same_says(a, b, other.first_number - 1)
+      same_says(a, b, one.first_number + one.heights.size)
+      same_says(a, b, other.first_number + other.heights.size)
+      prove one.first_number == other.first_number
+      prove one.heights.size == other.heights.size
+      prove every at in 0..one.heights.size { one.heights[at] == other.heights[at] } by {
+        year = one.first_number + at
+        given = score.strengths(master.heights).get(year - master.first_number)
+        same_says(a, b, year)
+        one_height(one.heights[at], other.heights[at], given, a, b, year)
+      }
+    }
+  }
 }

@@ -56,7 +56,13 @@ fn read_strips(options: Options) -> (List<Strip>, Strip) {
   }
 
   var samples = List<Strip>()
-  for file in options.samples { samples.push(read_strip(file, :sample)) }
+  for done, file in options.samples {
+    invariant samples.size == done
+    invariant every at, sample in samples { was_read(options.samples[at], :sample, sample) }
+
+    samples.push(read_strip(file, :sample))
+  }
+
   (samples, read_strip(options.master, :master))
 }
 

@@ -6,10 +6,47 @@ import ./report { Settings }
 import ./strip { Strip }
 import ./witness { Witness }
 
+part proofs/rounds
+
 // How a sample did in the latest round that tried it. It has a witness if that round dated it.
 pub data Outcome { sample: Strip, round: Int, summary: Text, witness: Witness? }
 
 pub fn Outcome.is_dated(self) -> Bool { @witness is not none }
+
+spec fn Outcome.has_say(self, year: Int) -> Bool {
+  @witness is some(witness) and witness.stated_say(year) is not none
+}
+
+spec fn adds_no_lone_year(built: Strip, master: Strip, outcomes: [Outcome]) -> Bool {
+  every year in built.first_number..built.first_number + built.heights.size {
+    master.first_number <= year < master.first_number + master.heights.size
+      or outcomes.count(outcome => outcome.has_say(year)) >= 2
+  }
+}
+
+// Whether the rounds get as far as this one, and it leaves these outcomes.
+spec fn are_after_round(
+  outcomes: [Outcome],
+  round: Int,
+  samples: [Strip],
+  master: Strip,
+  settings: Settings,
+) -> Bool {
+  decreases round
+
+  if round <= 1 {
+    return round == 1
+      and first_round(samples, master, settings) returns _
+      and first_round(samples, master, settings) == outcomes
+  }
+
+  round <= Int.max_value() and any before: List<Outcome> {
+    are_after_round(before, round - 1, samples, master, settings)
+      and needs_another_round(before, round - 1)
+      and later_round(before, master, round, settings) returns _
+      and later_round(before, master, round, settings) == outcomes
+  }
+}
 
 // An outcome for each sample, in the order given, and the last master that was built.
 pub data Site { outcomes: List<Outcome>, master: Strip }
@@ -18,13 +55,24 @@ pub fn date_site(samples: [Strip], master: Strip, settings: Settings) -> Site {
   claim result.outcomes.map(outcome => outcome.sample) == samples
 
   // The new master comes from the given one and the dated samples, and from nothing else.
+  claim new_master(master, result.outcomes) returns _
   claim result.master == new_master(master, result.outcomes)
 
-  var round = 1
-  var outcomes = parallel.map(samples, sample => attempt(sample, master, round, settings))
+  // No year is added on the word of one sample.
+  claim adds_no_lone_year(result.master, master, result.outcomes)
+
+  // It stops at the first round that leaves no need for another.
+  claim any last: Int {
+    are_after_round(result.outcomes, last, samples, master, settings)
+      and not needs_another_round(result.outcomes, last)
+  }
+
+  var round = 1, outcomes = first_round(samples, master, settings)
   while needs_another_round(outcomes, round) {
+    invariant are_after_round(outcomes, round, samples, master, settings)
+
     round += 1
-    outcomes = retry(outcomes, new_master(master, outcomes), round, settings)
+    outcomes = later_round(outcomes, master, round, settings)
   }
 
   Site { master: new_master(master, outcomes), outcomes }
@@ -36,17 +84,50 @@ fn needs_another_round(outcomes: [Outcome], round: Int) -> Bool {
 }
 
 fn new_master(master: Strip, outcomes: [Outcome]) -> Strip {
-  chronology.build(master, outcomes.filter_map(outcome => outcome.witness))
+  claim adds_no_lone_year(result, master, outcomes)
+
+  witnesses = outcomes.filter_map(outcome => outcome.witness)
+  prove every year: Int {
+    chronology.voices(witnesses, year) == outcomes.count(outcome => outcome.has_say(year))
+  } by {
+    voices_are_dated(outcomes, year)
+  }
+
+  chronology.build(master, witnesses)
 }
 
-// A date is final, so only the undated samples are tried again.
-fn retry(outcomes: [Outcome], master: Strip, round: Int, settings: Settings) -> List<Outcome> {
-  parallel.map(outcomes, outcome => {
-    if outcome.is_dated() { outcome } else { attempt(outcome.sample, master, round, settings) }
-  })
+fn first_round(samples: [Strip], master: Strip, settings: Settings) -> List<Outcome> {
+  parallel.map(samples, sample => attempt(sample, master, 1, settings))
+}
+
+fn later_round(
+  outcomes: [Outcome],
+  master: Strip,
+  round: Int,
+  settings: Settings,
+) -> List<Outcome> {
+  // A date is final.
+  claim result.size == outcomes.size
+  claim every at, outcome in outcomes {
+    if outcome.is_dated() { result[at] == outcome }
+  }
+
+  built = new_master(master, outcomes)
+  parallel.map(outcomes, outcome => retry(outcome, built, round, settings))
+}
+
+fn retry(outcome: Outcome, master: Strip, round: Int, settings: Settings) -> Outcome {
+  if outcome.is_dated() { outcome } else { attempt(outcome.sample, master, round, settings) }
 }
 
 fn attempt(sample: Strip, master: Strip, round: Int, settings: Settings) -> Outcome {
+  // So all that's proved of a sample's date by itself holds in a site too.
+  claim if report.crossdate(sample, master, settings) returns alone {
+    result.is_dated() == alone.is_dated
+  }
+
+  claim result.sample == sample and result.round == round
+
   pair = Pair(sample, master)
   summary = report.summarize(pair, sample, settings)
   Outcome {
@@ -54,5 +135,52 @@ fn attempt(sample: Strip, master: Strip, round: Int, settings: Settings) -> Outc
     round,
     summary: summary.text,
     witness: if summary.is_dated { Witness(pair, summary.listed[0].placement) } else { none },
+  }
+}
+
+// An undated sample never changes the new master, wherever it comes.
+pub proof fn undated_is_ignored(master: Strip, outcomes: [Outcome], at: Size) {
+  require at < outcomes.size and not outcomes[at].is_dated()
+
+  claim if new_master(master, outcomes) returns built {
+    if new_master(master, outcomes.without(at)) returns other { built == other }
+  }
+
+  prove outcomes == outcomes[..at] + [outcomes[at]] + outcomes[at + 1..]
+  prove outcomes.filter_map(outcome => outcome.witness)
+    == outcomes.without(at).filter_map(outcome => outcome.witness)
+}
+
+// The order of the samples changes no sample's outcome, and nothing in the new master.
+pub proof fn order_is_ignored(a: [Strip], b: [Strip], master: Strip, settings: Settings) {
+  require is_permutation(a, b)
+
+  claim if date_site(a, master, settings) returns one {
+    if date_site(b, master, settings) returns other {
+      is_permutation(one.outcomes, other.outcomes) and one.master == other.master
+    }
+  }
+
+  if date_site(a, master, settings) returns one {
+    if date_site(b, master, settings) returns other {
+      prove every last: Int {
+        every other_last: Int {
+          if are_after_round(one.outcomes, last, a, master, settings)
+              and not needs_another_round(one.outcomes, last)
+              and are_after_round(other.outcomes, other_last, b, master, settings)
+              and not needs_another_round(other.outcomes, other_last) {
+            is_permutation(one.outcomes, other.outcomes)
+          }
+        }
+      } by {
+        if last <= other_last {
+          keep_in_step(a, b, one.outcomes, other.outcomes, last, other_last, master, settings)
+        } else {
+          keep_in_step(b, a, other.outcomes, one.outcomes, other_last, last, master, settings)
+        }
+      }
+
+      same_master(master, one.outcomes, other.outcomes)
+    }
   }
 }

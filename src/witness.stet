@@ -5,7 +5,15 @@ import ./slide { Piece }
 // `says` has the sample's strength in each year from its first, or none where it has no say.
 pub data Witness { first_year: Int, says: List<Size?> }
 
-pub fn Witness.say(self, year: Int) -> Size? { try @says.get(year - @first_year) }
+pub spec fn Witness.stated_say(self, year: Int) -> Size? {
+  if @first_year <= year < @first_year + @says.size { @says[year - @first_year] } else { none }
+}
+
+pub fn Witness.say(self, year: Int) -> Size? {
+  claim result == @stated_say(year)
+
+  try @says.get(year - @first_year)
+}
 
 // Whether a ring, counted from 0, is in a piece that the marks don't pin down.
 spec fn is_loose_ring(pair: Pair, date: Placement, ring: Int) -> Bool {
