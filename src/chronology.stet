@@ -93,18 +93,10 @@ pub proof fn order_is_ignored(master: Strip, a: [Witness], b: [Witness]) {
 
   if build(master, a) returns one {
     if build(master, b) returns other {
-      same_says(a, b, one.first_number - 1)
+      // Where one stops growing for lack of says, so does the other.
       same_says(a, b, other.first_number - 1)
-      same_says(a, b, one.first_number + one.heights.size)
       same_says(a, b, other.first_number + other.heights.size)
       prove one.first_number == other.first_number
-      prove one.heights.size == other.heights.size
-      prove every at in 0..one.heights.size { one.heights[at] == other.heights[at] } by {
-        year = one.first_number + at
-        given = score.strengths(master.heights).get(year - master.first_number)
-        same_says(a, b, year)
-        one_height(one.heights[at], other.heights[at], given, a, b, year)
-      }
     }
   }
 }

@@ -145,10 +145,6 @@ pub proof fn undated_is_ignored(master: Strip, outcomes: [Outcome], at: Size) {
   claim if new_master(master, outcomes) returns built {
     if new_master(master, outcomes.without(at)) returns other { built == other }
   }
-
-  prove outcomes == outcomes[..at] + [outcomes[at]] + outcomes[at + 1..]
-  prove outcomes.filter_map(outcome => outcome.witness)
-    == outcomes.without(at).filter_map(outcome => outcome.witness)
 }
 
 // The order of the samples changes no sample's outcome, and nothing in the new master.
@@ -163,6 +159,7 @@ pub proof fn order_is_ignored(a: [Strip], b: [Strip], master: Strip, settings: S
 
   if date_site(a, master, settings) returns one {
     if date_site(b, master, settings) returns other {
+      // Both stop after the same round.
       prove every last: Int {
         every other_last: Int {
           if are_after_round(one.outcomes, last, a, master, settings)

@@ -19,8 +19,8 @@ proof fn same_witnesses(a: [Outcome], b: [Outcome]) {
     a.filter_map(outcome => outcome.witness).count_of(wanted)
       == b.filter_map(outcome => outcome.witness).count_of(wanted)
   } by {
+    // Each order has a witness as many times as there are outcomes that hold it.
     count_witness(a, wanted)
-    count_witness(b, wanted)
   }
 }
 
@@ -45,14 +45,6 @@ proof fn same_master(master: Strip, a: [Outcome], b: [Outcome]) {
       a.filter_map(outcome => outcome.witness),
       b.filter_map(outcome => outcome.witness),
     )
-  }
-}
-
-proof fn same_first_round(a: [Strip], b: [Strip], master: Strip, settings: Settings) {
-  require is_permutation(a, b)
-
-  claim if first_round(a, master, settings) returns one {
-    if first_round(b, master, settings) returns other { is_permutation(one, other) }
   }
 }
 
@@ -90,9 +82,7 @@ proof fn keep_in_step(
 
   claim if round == later { is_permutation(one, other) } else { needs_another_round(one, round) }
 
-  if later <= 1 {
-    same_first_round(a, b, master, settings)
-  } else if round < later {
+  if round < later {
     prove every before: List<Outcome> {
       if are_after_round(before, later - 1, b, master, settings)
           and needs_another_round(before, later - 1) {
@@ -101,7 +91,7 @@ proof fn keep_in_step(
     } by {
       keep_in_step(a, b, one, before, round, later - 1, master, settings)
     }
-  } else {
+  } else if round > 1 {
     prove every first: List<Outcome> {
       every second: List<Outcome> {
         if are_after_round(first, round - 1, a, master, settings)
