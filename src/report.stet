@@ -115,17 +115,9 @@ pub fn crossdate(sample: Strip, master: Strip, settings: Settings) -> Report {
   }
 
   pair = Pair(sample, master)
-  Summary { is_dated, listed, text: opening } = summarize(pair, sample, settings)
-  var text = opening + "\n{drawing.legend}\n"
-  for at, candidate in listed {
-    invariant if is_dated { warns_of_loose_rings(text, pair, listed[0].placement) }
-    invariant if at >= 1 { shows(text, 1, listed[0]) }
-    invariant if at >= 2 { shows(text, 2, listed[1]) }
-
-    text.add(section(at + 1, candidate, pair, sample, master, settings.width))
-  }
-
-  Report { is_dated, text }
+  summary = summarize(pair, sample, settings)
+  drawn = drawings(summary.listed, pair, sample, master, settings.width)
+  Report { is_dated: summary.is_dated, text: summary.text + drawn }
 }
 
 // The verdict and the ranking, which are all of a report but its drawings.
@@ -152,6 +144,25 @@ pub fn summarize(pair: Pair, sample: Strip, settings: Settings) -> Summary {
   }
 
   Summary { is_dated: doubts.is_empty(), listed, text }
+}
+
+// The legend, and a section for each candidate.
+fn drawings(listed: [Candidate], pair: Pair, sample: Strip, master: Strip, width: Count) -> Text {
+  proved require pair.sample.size == sample.heights.size
+  proved require every candidate in listed { candidate.is_accurate(pair) }
+
+  claim if listed.size >= 1 { shows(result, 1, listed[0]) }
+  claim if listed.size >= 2 { shows(result, 2, listed[1]) }
+
+  var text = "\n{drawing.legend}\n"
+  for at, candidate in listed {
+    invariant if at >= 1 { shows(text, 1, listed[0]) }
+    invariant if at >= 2 { shows(text, 2, listed[1]) }
+
+    text.add(section(at + 1, candidate, pair, sample, master, width))
+  }
+
+  text
 }
 
 // A candidate's heading, its edits and its drawing.
