@@ -121,7 +121,7 @@ fn retry(outcome: Outcome, master: Strip, round: Int, settings: Settings) -> Out
 }
 
 fn attempt(sample: Strip, master: Strip, round: Int, settings: Settings) -> Outcome {
-  // So all that's proved of a sample's date by itself holds in a site too.
+  // A round dates a sample exactly when a run on it alone would.
   claim if report.crossdate(sample, master, settings) returns alone {
     result.is_dated() == alone.is_dated
   }

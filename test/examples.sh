@@ -47,6 +47,15 @@ END
 run 1 - "$examples/master.txt" < "$examples/splinter.txt"
 grep -q '^Short overlap' out
 
+# README.md's site, and what a sample scores on a master that it helped build.
+cp "$examples"/site/*.txt .
+run 0 --site north.txt south.txt sill.txt master.txt --top 1
+sed -n '/^    # north.txt, round 1$/,/^The output is/p' "$examples/../README.md" |
+  sed '$d' | sed '$d; s/^    //' | diff - out
+mv out site.txt
+run 0 south.txt site.txt
+grep -q '^   1   1668  1749    578 ' out
+
 run 2 lost.txt "$examples/master.txt"
 grep -q 'lost.txt: no such file' err
 
