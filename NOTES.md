@@ -1,8 +1,8 @@
 # Notes
 
 ## Open questions about the spec
-- Should a copy that's typed at another scale, or with a ring cut off, be refused too? Only equal
-  heights are, as the ticket says. Any other copy counts as a second witness, and can add years.
+- Should a ring that's in two pieces of one core count twice in a year's height? It does, since each
+  piece "has says as usual". But those pieces can't add a year between them, because of rule 9.
 
 ## Rules that must always hold
 1. An empty column counts as a ring, even at the start or the end of a row.
@@ -15,9 +15,12 @@
    years.
 8. A date names every ring that a slide of one year could move for a loss of under 20 points.
 9. An undated sample never changes a site's new master, and no year is added to it on the word of
-   one sample.
+   one sample, however many pieces of it I name.
 10. The order of a site's samples changes no verdict, and nothing in the new master.
 11. The output of `--site` always reads back as the master that was built, year for year.
+12. A run on one piece gives just the output and exit code that those rings would, typed alone with
+    their numbers.
+13. A piece has every ring of its range, marked or not, and no other.
 
 ## Other rules
 - Years are astronomical: there's a year 0, which is 1 BC. A label has to fit in 32 bits.
@@ -46,5 +49,13 @@
 - In a site's headings, an LF or a CR in a file's name is written `\n` or `\r`, for rule 11. Every
   other byte is as given. Standard input is `-` there, and "standard input" in an error.
 - A site whose new master would have a year that doesn't fit in 32 bits is refused, for rule 11.
-- A site's files are read in order, and only the first mistake is reported. Copies are looked for
-  after that, whatever their labels and wrapping, and only the first pair is named.
+- A site's files are read in order, each with its range, and only the first mistake is reported.
+  Copies are looked for after that, whatever their labels and wrapping, and only the first pair is
+  named. It's the pieces that are compared, and they're named with their ranges.
+- For rule 9, pieces are of one sample if their whole files have the same heights ring for ring,
+  whatever the files are called. The program doesn't guess that other files are the same wood.
+- A range's numbers are digits, with or without a `-`. One that's too large for any strip is still
+  a range, and is refused. Only the last range in an argument is one, so `a:1..2:5..9` is a piece of
+  the file `a:1..2`.
+- MASTER is always a file's name, even if it ends like a range. A range with `-` or nothing before
+  it is refused.
