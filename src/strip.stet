@@ -9,6 +9,8 @@ pub data Strip {
   heights: List<Size>,  // one for each ring from the oldest, with 0 for an empty column
 }
 
+pub fn Strip.last_number(self) -> Int { @first_number + @heights.size - 1 }
+
 pub fn read(text: Str, role: Role) -> Strip {
   rows = read_rows(text)
   first = rows.first() else fail Typo { line: 1, mistake: :no_rings }
