@@ -5,15 +5,23 @@ import ./witness { Witness }
 
 part proofs/chronology
 
-// How many says it takes to add a year.
-const min_says = 2
-
 // A year's height is its mean strength divided by this.
 const strength_per_stroke = 3
 
 // How many of the samples have a say in a year.
-pub spec fn voices(samples: [Witness], year: Int) -> Int {
+spec fn voices(samples: [Witness], year: Int) -> Int {
   samples.count(sample => sample.stated_say(year) is not none)
+}
+
+// Whether two samples that aren't cut from the same wood have a say in a year.
+pub spec fn has_two_witnesses(samples: [Witness], year: Int) -> Bool {
+  any one in samples {
+    any other in samples {
+      one.wood != other.wood
+        and one.stated_say(year) is not none
+        and other.stated_say(year) is not none
+    }
+  }
 }
 
 spec fn total(samples: [Witness], year: Int) -> Int {
@@ -34,12 +42,12 @@ pub fn build(master: Strip, samples: [Witness]) -> Strip {
   claim result.first_number <= master.first_number
   claim result.first_number + result.heights.size >= master_stop
   claim every year in result.first_number..result.first_number + result.heights.size {
-    master.first_number <= year < master_stop or voices(samples, year) >= 2
+    master.first_number <= year < master_stop or has_two_witnesses(samples, year)
   }
 
   // It grows as far as it can.
-  claim voices(samples, result.first_number - 1) < 2
-  claim voices(samples, result.first_number + result.heights.size) < 2
+  claim not has_two_witnesses(samples, result.first_number - 1)
+  claim not has_two_witnesses(samples, result.first_number + result.heights.size)
 
   claim every at, height in result.heights {
     year = result.first_number + at
@@ -48,8 +56,8 @@ pub fn build(master: Strip, samples: [Witness]) -> Strip {
   }
 
   var first = master.first_number, stop = first + master.heights.size
-  while says_in(samples, first - 1).size >= min_says { first -= 1 }
-  while says_in(samples, stop).size >= min_says { stop += 1 }
+  while can_add(samples, first - 1) { first -= 1 }
+  while can_add(samples, stop) { stop += 1 }
 
   strengths = score.strengths(master.heights)
   heights = List.filled_by(stop - first, at => {
@@ -57,6 +65,14 @@ pub fn build(master: Strip, samples: [Witness]) -> Strip {
   })
 
   Strip { first_number: first, heights }
+}
+
+// Two pieces of one core are still the word of one sample.
+fn can_add(samples: [Witness], year: Int) -> Bool {
+  claim result == has_two_witnesses(samples, year)
+
+  first = samples.first_where(sample => sample.say(year) is not none) else return false
+  samples.any(other => other.say(year) is not none and other.wood != first.wood)
 }
 
 // `given` is the master's say, if it has that year.

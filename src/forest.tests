@@ -234,7 +234,7 @@ fn date_sites(tree: Tree, is_in_master: Bool) -> SiteTally {
     master = plot(recorded[years_before_master..], 5, years_before_master)
     starts = List.filled_by(cores, _ => rng.below(site_years - sample_years))
     samples = starts.map(start => {
-      plot(grow(tree, climate[start..start + sample_years], edit rng), 4, 1)
+      rounds.Sample.whole(plot(grow(tree, climate[start..start + sample_years], edit rng), 4, 1))
     })
 
     outcomes = rounds.date_site(samples, master, settings).outcomes

@@ -4,6 +4,7 @@ import cli
 import io
 import system
 import ./report { Count, Report }
+import ./rounds { Sample }
 import ./search { EditLimit }
 import ./site
 import ./strip { Role, Strip }
@@ -78,7 +79,7 @@ fn date_files(options: Options) -> Report {
   if not options.site { return report.crossdate(samples[0], master, settings) }
 
   names: List<Text> = options.samples.map(file => "{file.text()}")
-  site.crossdate(names, samples, master, settings) catch refusal {
+  site.crossdate(names, samples.map(rings => Sample.whole(rings)), master, settings) catch refusal {
     fail BadInput { message: explain(refusal, options) }
   }
 }
@@ -141,7 +142,7 @@ fn main() -> u8 {
       options.site
         and options.has_settings(settings)
         and options.samples.size == samples.size
-        and (every at, sample in samples { was_read(options.samples[at], :sample, sample) })
+        and (every at, sample in samples { was_read(options.samples[at], :sample, sample.rings) })
         and was_read(options.master, :master, master)
     }
   }

@@ -4,12 +4,17 @@ import ./chronology
 import ./placement { Pair }
 import ./report { Settings }
 import ./strip { Strip }
-import ./witness { Witness }
+import ./witness { Witness, Wood }
 
 part proofs/rounds
 
+// The rings to date, which may be just a piece of their wood.
+pub data Sample { rings: Strip, wood: Wood }
+
+pub fn Sample.whole(rings: Strip) -> Sample { Sample { rings, wood: rings.heights } }
+
 // How a sample did in the latest round that tried it. It has a witness if that round dated it.
-pub data Outcome { sample: Strip, round: Int, summary: Text, witness: Witness? }
+pub data Outcome { sample: Sample, round: Int, summary: Text, witness: Witness? }
 
 pub fn Outcome.is_dated(self) -> Bool { @witness is not none }
 
@@ -19,8 +24,11 @@ spec fn Outcome.has_say(self, year: Int) -> Bool {
 
 spec fn adds_no_lone_year(built: Strip, master: Strip, outcomes: [Outcome]) -> Bool {
   every year in built.first_number..built.first_number + built.heights.size {
-    master.first_number <= year < master.first_number + master.heights.size
-      or outcomes.count(outcome => outcome.has_say(year)) >= 2
+    master.first_number <= year < master.first_number + master.heights.size or any one in outcomes {
+      any other in outcomes {
+        one.sample.wood != other.sample.wood and one.has_say(year) and other.has_say(year)
+      }
+    }
   }
 }
 
@@ -28,7 +36,7 @@ spec fn adds_no_lone_year(built: Strip, master: Strip, outcomes: [Outcome]) -> B
 spec fn are_after_round(
   outcomes: [Outcome],
   round: Int,
-  samples: [Strip],
+  samples: [Sample],
   master: Strip,
   settings: Settings,
 ) -> Bool {
@@ -51,7 +59,7 @@ spec fn are_after_round(
 // An outcome for each sample, in the order given, and the last master that was built.
 pub data Site { outcomes: List<Outcome>, master: Strip }
 
-pub fn date_site(samples: [Strip], master: Strip, settings: Settings) -> Site {
+pub fn date_site(samples: [Sample], master: Strip, settings: Settings) -> Site {
   claim result.outcomes.map(outcome => outcome.sample) == samples
 
   // The new master comes from the given one and the dated samples, and from nothing else.
@@ -87,16 +95,10 @@ fn new_master(master: Strip, outcomes: [Outcome]) -> Strip {
   claim adds_no_lone_year(result, master, outcomes)
 
   witnesses = outcomes.filter_map(outcome => outcome.witness)
-  prove every year: Int {
-    chronology.voices(witnesses, year) == outcomes.count(outcome => outcome.has_say(year))
-  } by {
-    voices_are_dated(outcomes, year)
-  }
-
   chronology.build(master, witnesses)
 }
 
-fn first_round(samples: [Strip], master: Strip, settings: Settings) -> List<Outcome> {
+fn first_round(samples: [Sample], master: Strip, settings: Settings) -> List<Outcome> {
   parallel.map(samples, sample => attempt(sample, master, 1, settings))
 }
 
@@ -120,21 +122,25 @@ fn retry(outcome: Outcome, master: Strip, round: Int, settings: Settings) -> Out
   if outcome.is_dated() { outcome } else { attempt(outcome.sample, master, round, settings) }
 }
 
-fn attempt(sample: Strip, master: Strip, round: Int, settings: Settings) -> Outcome {
+fn attempt(sample: Sample, master: Strip, round: Int, settings: Settings) -> Outcome {
   // A round dates a sample exactly when a run on it alone would.
-  claim if report.crossdate(sample, master, settings) returns alone {
+  claim if report.crossdate(sample.rings, master, settings) returns alone {
     result.is_dated() == alone.is_dated
   }
 
   claim result.sample == sample and result.round == round
 
-  pair = Pair(sample, master)
-  summary = report.summarize(pair, sample, settings)
+  pair = Pair(sample.rings, master)
+  summary = report.summarize(pair, sample.rings, settings)
   Outcome {
     sample,
     round,
     summary: summary.text,
-    witness: if summary.is_dated { Witness(pair, summary.listed[0].placement) } else { none },
+    witness: if summary.is_dated {
+      Witness(sample.wood, pair, summary.listed[0].placement)
+    } else {
+      none
+    },
   }
 }
 
@@ -148,7 +154,7 @@ pub proof fn undated_is_ignored(master: Strip, outcomes: [Outcome], at: Size) {
 }
 
 // The order of the samples changes no sample's outcome, and nothing in the new master.
-pub proof fn order_is_ignored(a: [Strip], b: [Strip], master: Strip, settings: Settings) {
+pub proof fn order_is_ignored(a: [Sample], b: [Sample], master: Strip, settings: Settings) {
   require is_permutation(a, b)
 
   claim if date_site(a, master, settings) returns one {

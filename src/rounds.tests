@@ -4,9 +4,10 @@ import ./score
 const usual = Settings { max_edits: 2, min_overlap: 30, top: 2, width: 60 }
 
 // Cuts up to six samples from 150 years, of which the master has the middle 50. A sample may have a
-// few wrong marks, lack a ring, have one too many, or come from somewhere else.
-fn cut_site(seed: u16) -> (List<Strip>, Strip) {
-  var rng = random.new(seed), samples = List<Strip>()
+// few wrong marks, lack a ring, have one too many, or come from somewhere else. Some sites also
+// have two overlapping pieces of their first sample.
+fn cut_site(seed: u16) -> (List<Sample>, Strip) {
+  var rng = random.new(seed), samples = List<Sample>()
   years = List.filled_by(150, _ => mark(edit rng))
   for _ in 0..6 - rng.below(3) * rng.below(3) {
     start = 10 + rng.below(70)
@@ -20,10 +21,17 @@ fn cut_site(seed: u16) -> (List<Strip>, Strip) {
       else => {}
     }
 
-    samples.push(Strip { first_number: rng.below(100), heights })
+    samples.push(Sample.whole(Strip { first_number: rng.below(100), heights }))
   }
 
-  (samples, Strip { first_number: rng.below(200) - 100, heights: years[50..100] })
+  master = Strip { first_number: rng.below(200) - 100, heights: years[50..100] }
+  if rng.below(3) == 0 {
+    wood = copy samples[0].wood
+    samples.push(Sample { rings: Strip { first_number: 1, heights: wood[..wood.size - 3] }, wood })
+    samples.push(Sample { rings: Strip { first_number: 4, heights: wood[3..] }, wood })
+  }
+
+  (samples, master)
 }
 
 fn mark(edit rng: random.Rng) -> Size { max(rng.below(9) - 4, 0) }
@@ -35,13 +43,14 @@ fn numbers_in(line: Str) -> List<Int> {
   line.words().filter_map(word => word.trim_chars(ascii_set(",.")).to_int())
 }
 
-// Returns a year and a strength for each say.
-fn model_says(verdict: Str, sample: Strip, master: Strip) -> List<(Int, Int)> {
+data Say { year: Int, strength: Int, wood: Wood }
+
+fn model_says(verdict: Str, sample: Strip, wood: Wood, master: Strip) -> List<Say> {
   lines = verdict.lines()
   loose = lines.filter(line => line.contains("pin down")).map(line => numbers_in(line))
   strengths = score.strengths(sample.heights)
   dates = numbers_in(lines[0])
-  var says = List<(Int, Int)>(), ring = 0
+  var says = List<Say>(), ring = 0
   for year in dates[0]..=dates[1] {
     if lines[0].contains(" {year} missing") { continue }
     if lines[0].contains(" {year} doubled") {
@@ -51,31 +60,35 @@ fn model_says(verdict: Str, sample: Strip, master: Strip) -> List<(Int, Int)> {
 
     is_loose = loose.any(named => named[0] <= sample.first_number + ring <= named[named.size - 1])
     is_outside = master.heights.get(year - master.first_number) is none
-    if is_outside or not is_loose { says.push((year, strengths[ring])) }
+    if is_outside or not is_loose { says.push(Say { year, strength: strengths[ring], wood }) }
     ring += 1
   }
 
   says
 }
 
-fn model_master(says: [(Int, Int)], given: Strip) -> Strip {
+fn woods_heard(says: [Say], year: Int) -> Int {
+  Set.of(says.filter(say => say.year == year).map(say => say.wood)).size
+}
+
+fn model_master(says: [Say], given: Strip) -> Strip {
   var first = given.first_number, last = first + given.heights.size - 1
-  while says.count(say => say.0 == first - 1) >= 2 { first -= 1 }
-  while says.count(say => say.0 == last + 1) >= 2 { last += 1 }
+  while woods_heard(says, first - 1) >= 2 { first -= 1 }
+  while woods_heard(says, last + 1) >= 2 { last += 1 }
 
   var heights = List<Size>()
   for year in first..=last {
-    heard = says.filter(say => say.0 == year).map(say => say.1)
+    heard = says.filter(say => say.year == year).map(say => say.strength)
     heights.push((F64(heard.sum()) / F64(heard.size) / 3.0).round().to_int() else panic("no says"))
   }
 
   Strip { first_number: first, heights }
 }
 
-fn model_site(samples: [Strip], given: Strip, settings: Settings) -> (List<Told>, Strip) {
-  var says = List<(Int, Int)>()
+fn model_site(samples: [Sample], given: Strip, settings: Settings) -> (List<Told>, Strip) {
+  var says = List<Say>()
   for at, strength in score.strengths(given.heights) {
-    says.push((given.first_number + at, strength))
+    says.push(Say { year: given.first_number + at, strength, wood: given.heights })
   }
 
   var told = samples.map(_ => Told { round: 0, summary: "" }), master = copy given
@@ -83,10 +96,10 @@ fn model_site(samples: [Strip], given: Strip, settings: Settings) -> (List<Told>
     var newly_dated = 0
     for at, sample in samples {
       if told[at].summary.starts_with("Dated") { continue }
-      alone = report.crossdate(sample, master, settings).text
+      alone = report.crossdate(sample.rings, master, settings).text
       told[at] = Told { round, summary: alone.cut_text("\nThe sample is above").0 }
       if alone.starts_with("Dated") {
-        says.append(model_says(told[at].summary, sample, master))
+        says.append(model_says(told[at].summary, sample.rings, sample.wood, master))
         newly_dated += 1
       }
     }
@@ -132,15 +145,17 @@ test "leaving out the undated samples changes nothing else" (seed: u16) {
     == Site { outcomes: dated, master: site.master }
 }
 
-test "a site of one sample adds no year" (seed: u16) {
+test "a site of one sample adds no year, with or without its pieces" (seed: u16) {
   set_time_limit(120s)
   (samples, master) = cut_site(seed)
-  built = date_site(samples[..1], master, usual).master
-  expect built.first_number == master.first_number and built.heights.size == master.heights.size
+  for site in [copy samples[..1], samples.filter(sample => sample.wood == samples[0].wood)] {
+    built = date_site(site, master, usual).master
+    expect built.first_number == master.first_number and built.heights.size == master.heights.size
+  }
 }
 
 // The tests above would say little if these sites never got past their first round.
-test "the generated sites have late dates, edits, undated samples and growth at both ends" {
+test "the generated sites have late dates, edits, pieces, undated samples and growth at both ends" {
   set_time_limit(120s)
   var outcomes = List<Outcome>(), grew_both_ways = false
   for seed in 0..20 {
@@ -157,5 +172,9 @@ test "the generated sites have late dates, edits, undated samples and growth at 
   expect late.any(outcome => outcome.witness?.says.has(none) == true)
   expect late.any(outcome => outcome.summary.lines()[0].contains("missing"))
   expect late.any(outcome => outcome.summary.lines()[0].contains("doubled"))
+  expect outcomes.any(outcome => {
+    outcome.sample.rings.heights != outcome.sample.wood and outcome.summary.contains("lie outside")
+  })
+
   expect outcomes.any(outcome => not outcome.is_dated() and outcome.round >= 2)
 }

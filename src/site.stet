@@ -1,7 +1,7 @@
 // Dates a whole site, and words the answer so that it's a master for later runs.
 import ./drawing
 import ./report { Report, Settings }
-import ./rounds { Outcome }
+import ./rounds { Outcome, Sample }
 import ./strip { Strip }
 
 pub type Refusal =
@@ -9,7 +9,7 @@ pub type Refusal =
   | year_out_of_range(Int)             // no label could give it, so the output wouldn't read back
 
 // `names` has the name of each sample's file. The site is dated if every sample is.
-pub fn crossdate(names: [Text], samples: [Strip], master: Strip, settings: Settings) -> Report {
+pub fn crossdate(names: [Text], samples: [Sample], master: Strip, settings: Settings) -> Report {
   require names.size == samples.size
 
   spec found = rounds.date_site(samples, master, settings)
@@ -21,9 +21,12 @@ pub fn crossdate(names: [Text], samples: [Strip], master: Strip, settings: Setti
   claim if succeeds { read_back(result.text) == found.master }
 
   // A copy is never taken for a second witness.
-  claim if succeeds { are_all_different(samples + [master]) }
+  claim if succeeds {
+    are_all_different(samples.map(sample => sample.rings) + [master])
+  }
 
-  if find_copy(samples + [master]) is some((first, second)) { fail Refusal.copied(first, second) }
+  strips = samples.map(sample => sample.rings) + [master]
+  if find_copy(strips) is some((first, second)) { fail Refusal.copied(first, second) }
 
   site = rounds.date_site(samples, master, settings)
   for year in [site.master.first_number, site.master.first_number + site.master.heights.size - 1] {

@@ -6,7 +6,7 @@ const pattern: List<Size> = [
   0, 0, 1, 2, 0, 0, 0, 3, 0, 0, 0, 0, 0, 2, 0, 1, 0, 0, 0, 3,
 ]
 
-fn sample(heights: List<Size>) -> Strip { Strip { first_number: 1, heights } }
+fn sample(heights: List<Size>) -> Sample { Sample.whole(Strip { first_number: 1, heights }) }
 
 // Two samples, which add two years at each end of a master of forty.
 fn grown_from(first_number: Int) -> Report {
@@ -55,7 +55,8 @@ test "a master may grow to the first and last years that a label can give, and n
 }
 
 test "strips that differ by one empty ring, or only in their scale, aren't copies" {
-  expect find_copy([sample([1, 2]), sample([1, 2, 0]), sample([0, 1, 2]), sample([2, 4])]) is none
+  samples = [sample([1, 2]), sample([1, 2, 0]), sample([0, 1, 2]), sample([2, 4])]
+  expect find_copy(samples.map(one => one.rings)) is none
 }
 
 type Height = Int where 0 <= it <= 9

@@ -2,8 +2,12 @@
 import ./placement { Pair, Placement, is_edited, rings_before }
 import ./slide { Piece }
 
+// The heights of the whole strip that a sample was cut from, or its own if it wasn't cut. Unlike a
+// file's name, they're the same for every path to the file, and for a copy of it.
+pub type Wood = List<Size>
+
 // `says` has the sample's strength in each year from its first, or none where it has no say.
-pub data Witness { first_year: Int, says: List<Size?> }
+pub data Witness { wood: Wood, first_year: Int, says: List<Size?> }
 
 pub spec fn Witness.stated_say(self, year: Int) -> Size? {
   if @first_year <= year < @first_year + @says.size { @says[year - @first_year] } else { none }
@@ -36,10 +40,10 @@ spec fn has_say(pair: Pair, date: Placement, year: Int) -> Bool {
 }
 
 // `pair` has the master of the round that dated the sample.
-pub fn Witness.new(pair: Pair, date: Placement) -> Witness {
+pub fn Witness.new(wood: Wood, pair: Pair, date: Placement) -> Witness {
   proved require date.is_orderly(pair.sample.size)
 
-  claim result.first_year == date.first_year
+  claim result.wood == wood and result.first_year == date.first_year
   claim result.first_year + result.says.size - 1 == date.end(pair.sample.size)
   claim every at, say in result.says {
     year = date.first_year + at
@@ -59,5 +63,5 @@ pub fn Witness.new(pair: Pair, date: Placement) -> Witness {
     if slot.rings == 1 and (is_pinned or is_outside) { pair.sample[slot.first_ring] } else { none }
   })
 
-  Witness { first_year: date.first_year, says }
+  Witness { wood, first_year: date.first_year, says }
 }

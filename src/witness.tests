@@ -1,7 +1,7 @@
 import ./placement { Edit }
 
 fn says(sample: List<Size>, master: List<Size>, date: Placement) -> List<Size?> {
-  Witness(Pair { sample, master, master_start: 1700 }, date).says
+  Witness(sample, Pair { sample, master, master_start: 1700 }, date).says
 }
 
 test "a pinned ring has its own strength as its say, even if its column is empty" {
@@ -27,6 +27,6 @@ test "a loose ring has a say outside the master, from the very next year" {
 }
 
 test "a sample has no say outside its own years" {
-  witness = Witness { first_year: 1700, says: [4, none, 0] }
+  witness = Witness { wood: [1, 2, 0], first_year: 1700, says: [4, none, 0] }
   expect [1699, 1700, 1701, 1702, 1703].map(year => witness.say(year)) == [none, 4, none, 0, none]
 }

@@ -1,12 +1,5 @@
 part of rounds
 
-proof fn voices_are_dated(outcomes: [Outcome], year: Int) {
-  claim chronology.voices(outcomes.filter_map(outcome => outcome.witness), year)
-    == outcomes.count(outcome => outcome.has_say(year))
-
-  if outcomes.size > 0 { voices_are_dated(outcomes[..outcomes.size - 1], year) }
-}
-
 proof fn same_witnesses(a: [Outcome], b: [Outcome]) {
   require is_permutation(a, b)
 
@@ -66,8 +59,8 @@ proof fn same_later_round(
 
 // Two orders of the same samples have the same outcomes after each round, so neither stops first.
 proof fn keep_in_step(
-  a: [Strip],
-  b: [Strip],
+  a: [Sample],
+  b: [Sample],
   one: List<Outcome>,
   other: List<Outcome>,
   round: Int,
