@@ -2,7 +2,9 @@
 // crossdate --site SAMPLE... MASTER
 import cli
 import io
+import settings { load }
 import system
+import ./range
 import ./report { Count, Report }
 import ./rounds { Sample }
 import ./search { EditLimit }
@@ -13,6 +15,7 @@ import ./strip { Role, Strip }
 // baseline that has one - for each ring, with a blank line between its rows. A master's baseline
 // starts with its first year. Exits with 0 if the sample is dated, and with 1 if it's undated.
 // With --site, it exits with 0 only if every sample is dated.
+// A SAMPLE that ends in a range of its ring numbers, as core.txt:81..134 does, is just those rings.
 data Options {
   samples: Files,           // the strip to date (one or more with --site), or - for standard input
   master: cli.FileOrDash,   // the dated strip, or - for standard input
@@ -36,35 +39,65 @@ const exit_lost_output: u8 = 3
 
 type BadInput { message: Text }
 
-fn name_in_errors(file: cli.FileOrDash) -> Str {
-  if file.path() is none { "standard input" } else { file.text() }
+fn name_in_errors(argument: Str) -> Str {
+  if argument == "-" { "standard input" } else { argument }
 }
 
-fn read_strip(file: cli.FileOrDash, role: Role) -> Strip {
-  bytes = io.reader_or_stdin(file.path()).read_all() catch e {
+// Reads standard input if there's no path.
+fn read_strip(path: Path?, name: Str, role: Role) -> Strip {
+  bytes = io.reader_or_stdin(path).read_all() catch e {
     fail BadInput { message: "{e.unquoted()}" }
   }
 
   // Only a comment can hold anything but ASCII, so its encoding doesn't matter.
   strip.read(bytes.utf8_lossy(), role) catch typo {
-    fail BadInput { message: "{name_in_errors(file)}: {typo.message()}" }
+    fail BadInput { message: "{name_in_errors(name)}: {typo.message()}" }
   }
 }
 
-fn read_strips(options: Options) -> (List<Strip>, Strip) {
+// For each sample, the file that's named before its range, if it has one. The limits' `args` only
+// allows whole arguments, and their `config` allows just the paths that are read here.
+fn files_before_ranges() -> List<Path?> {
+  load(() => {
+    options = cli.given<Options>() catch _ { panic("main has already read the options") }
+    options.samples.map(argument => match range.split(argument.text()) {
+      ("-", _) | (_, none) => none
+      (name, _) => Path.read(name)
+    })
+  })
+}
+
+fn read_sample(argument: cli.FileOrDash, file_before_range: Path?) -> Sample {
+  (name, some(wanted)) = range.split(argument.text())
+    else return Sample.whole(read_strip(argument.path(), argument.text(), :sample))
+  path = file_before_range
+    else fail BadInput { message: "{argument.text()}: only a named file can have a range" }
+
+  whole = read_strip(path, name, :sample)
+  rings = wanted.cut(whole) catch misfit {
+    fail BadInput { message: "{argument.text()}: {misfit.message(whole)}" }
+  }
+
+  Sample { rings, wood: whole.heights }
+}
+
+fn read_master(file: cli.FileOrDash) -> Strip { read_strip(file.path(), file.text(), :master) }
+
+fn read_strips(options: Options) -> (List<Sample>, Strip) {
   if options.files().count(file => file.path() is none) > 1 {
     fail BadInput { message: "only one of the strips can come from standard input" }
   }
 
-  var samples = List<Strip>()
-  for done, file in options.samples {
+  paths = files_before_ranges()
+  var samples = List<Sample>()
+  for done, argument in options.samples {
     invariant samples.size == done
-    invariant every at, sample in samples { was_read(options.samples[at], :sample, sample) }
+    invariant every at, sample in samples { was_read(options.samples[at], sample) }
 
-    samples.push(read_strip(file, :sample))
+    samples.push(read_sample(argument, paths[done]))
   }
 
-  (samples, read_strip(options.master, :master))
+  (samples, read_master(options.master))
 }
 
 fn date_files(options: Options) -> Report {
@@ -76,10 +109,10 @@ fn date_files(options: Options) -> Report {
     width: options.width,
   }
 
-  if not options.site { return report.crossdate(samples[0], master, settings) }
+  if not options.site { return report.crossdate(samples[0].rings, master, settings) }
 
   names: List<Text> = options.samples.map(file => "{file.text()}")
-  site.crossdate(names, samples.map(rings => Sample.whole(rings)), master, settings) catch refusal {
+  site.crossdate(names, samples, master, settings) catch refusal {
     fail BadInput { message: explain(refusal, options) }
   }
 }
@@ -88,11 +121,11 @@ fn explain(refusal: site.Refusal, options: Options) -> Text {
   match refusal {
     :copied(first, second) => {
       files = options.files()
-      both = "{name_in_errors(files[first])} and {name_in_errors(files[second])}"
+      both = "{name_in_errors(files[first].text())} and {name_in_errors(files[second].text())}"
       "{both} have the same heights ring for ring, and a copy is no second witness"
     }
     :year_out_of_range(year) => {
-      name = name_in_errors(options.master)
+      name = name_in_errors(options.master.text())
       "{name}: the new master would reach the year {year}, which no label can hold"
     }
   }
@@ -105,8 +138,12 @@ spec fn Options.has_settings(self, settings: report.Settings) -> Bool {
     and settings.width == @width
 }
 
-spec fn was_read(from: cli.FileOrDash, wanted: Role, found: Strip) -> Bool {
-  any read_strip(file, role) returned strip { file == from and role == wanted and strip == found }
+spec fn was_read(from: cli.FileOrDash, found: Sample) -> Bool {
+  any read_sample(argument, _) returned sample { argument == from and sample == found }
+}
+
+spec fn was_read_as_master(from: cli.FileOrDash, found: Strip) -> Bool {
+  any read_master(file) returned strip { file == from and strip == found }
 }
 
 fn main() -> u8 {
@@ -132,8 +169,10 @@ fn main() -> u8 {
       not options.site
         and options.has_settings(settings)
         and options.samples.size == 1
-        and was_read(options.samples[0], :sample, sample)
-        and was_read(options.master, :master, master)
+        and (any read_sample(argument, _) returned read {
+          argument == options.samples[0] and read.rings == sample
+        })
+        and was_read_as_master(options.master, master)
     }
   }
 
@@ -142,8 +181,8 @@ fn main() -> u8 {
       options.site
         and options.has_settings(settings)
         and options.samples.size == samples.size
-        and (every at, sample in samples { was_read(options.samples[at], :sample, sample.rings) })
-        and was_read(options.master, :master, master)
+        and (every at, sample in samples { was_read(options.samples[at], sample) })
+        and was_read_as_master(options.master, master)
     }
   }
 

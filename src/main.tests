@@ -788,3 +788,194 @@ test "a copy is refused however it's wrapped and labeled, and both files are nam
     expect run_command("north.txt again.txt").exit_code == 0
   })
 }
+
+const broken_files = embed "../examples/broken/"
+
+fn with_broken_core(scene: fn()) {
+  scenarios.run(main, autostart: false, files: broken_files, scene)
+}
+
+fn example(name: Str) -> Text { read_file(name) else panic("no example") }
+
+test "the older piece of a broken core is dated by itself" with scenarios {
+  expected = """
+    Dated: 1675 to 1754.
+    The rings before 1700 lie outside the master, so they're only counted.
+    The marks don't pin down rings 1 to 25, so the first year could be off.
+    The marks don't pin down rings 76 to 80, so the last year could be off.
+
+    Rank  First  Last  Score  Overlap  Supposing
+       1   1675  1754    290       55  -
+
+    The sample is above, with its ring numbers, and the master is below, with its years.
+    M missing ring   DD doubled ring   = the same year again   . outside the master
+
+    Candidate 1: 1675 to 1754
+
+                                                  |
+                 |                                |
+         |       | | |            |    |         ||| |         |
+         || |    | | |    |       |    |   | |   ||| |         |
+       1 ---------+---------+---------+---------+---------+---------+ 60
+    1675 .........................+---------+---------+---------+---- 1734
+                                  |  | |         |||           |  |
+                                  |               ||           |
+                                  |               |            |
+                                                  |
+
+            | |
+            | |
+            | |      |
+            | |      | |
+      61 ---------+---------+ 80
+    1735 -----+---------+---- 1754
+          | | |   |  | |
+            | |
+            | |
+            | |
+    """
+  with_broken_core(() => {
+    expect run_command("core.txt:1..80 master.txt --top 1") == printed(0, expected)
+  })
+}
+
+test "the newer piece keeps its ring numbers" with scenarios {
+  expected = """
+    Dated: 1761 to 1814.
+    The marks don't pin down rings 81 to 82, so the first year could be off.
+    The marks don't pin down rings 132 to 134, so the last year could be off.
+
+    Rank  First  Last  Score  Overlap  Supposing
+       1   1761  1814    426       54  -
+
+    The sample is above, with its ring numbers, and the master is below, with its years.
+    M missing ring   DD doubled ring   = the same year again   . outside the master
+
+    Candidate 1: 1761 to 1814
+
+           | |      |                                 |
+           | |    | |         ||         | |          |    |
+           | |    | |      |  ||         | |  |       | |  |
+           | |    | ||     |  ||   |     | |  ||      | | ||
+      81 ---------+---------+---------+---------+---------+---- 134
+    1761 ---------+---------+---------+---------+---------+---- 1814
+           | ||   | ||     | |||    |    | || ||      | |  |
+           | |    | |      | |||         | |  ||      | |  |
+           |        |      |  |            |          |
+           |        |      |  |
+    """
+  with_broken_core(() => {
+    expect run_command("core.txt:81..134 master.txt --top 1") == printed(0, expected)
+  })
+}
+
+test "a break is looked for within the piece" with scenarios {
+  expected = """
+    Undated.
+    Possible break: rings 31 to 80 would gain 366 points 6 years earlier. Date the pieces separately.
+
+    Rank  First  Last  Score  Overlap  Supposing
+       1   1711  1814    318      104  -
+
+    The sample is above, with its ring numbers, and the master is below, with its years.
+    M missing ring   DD doubled ring   = the same year again   . outside the master
+
+    Candidate 1: 1711 to 1814
+
+                    |                     | |                | |
+                    |                     | |                | |    |
+         |         ||| |         |        | |      |         | |    |
+         |   | |   ||| |         |        | |      | |       | |    |
+      31 ---------+---------+---------+---------+---------+---------+ 90
+    1711 ---------+---------+---------+---------+---------+---------+ 1770
+             |||           |  |   | | |   |  | |     |   ||  | ||   |
+              ||           |        | |              |       | |    |
+              |            |        | |                      |
+              |                     | |                      |
+
+          |                                 |
+          |         ||         | |          |    |
+          |      |  ||         | |  |       | |  |
+          ||     |  ||   |     | |  ||      | | ||
+      91 ---------+---------+---------+---------+---- 134
+    1771 ---------+---------+---------+---------+---- 1814
+          ||     | |||    |    | || ||      | |  |
+          |      | |||         | |  ||      | |  |
+          |      |  |            |          |
+          |      |  |
+    """
+  with_broken_core(() => {
+    expect run_command("core.txt:31..134 master.txt --top 1") == printed(1, expected)
+  })
+}
+
+test "a range is in the sample's own numbering" with scenarios {
+  rings = """
+                 |        | |                            |
+                 |        | |                            |        |
+                 |  |     | |   |               |  |     | |      |
+             |   | ||     | |   |  |       |    |  |     | ||     |
+    201 ---------+---------+---------+---------+---------+---------+ 260
+
+         |
+        ||                |
+        |||            | ||      | |
+        |||  |      | || ||    | | |
+    261 ---------+---------+--------- 289
+    """
+  expected = """
+    Dated: 1730 to 1800, supposing 1765 missing.
+    The marks don't pin down rings 211 to 217, so the first year could be off.
+    The marks don't pin down rings 279 to 280, so the last year could be off.
+
+    Rank  First  Last  Score  Overlap  Supposing
+       1   1730  1800    463       70  1765 missing
+
+    The sample is above, with its ring numbers, and the master is below, with its years.
+    M missing ring   DD doubled ring   = the same year again   . outside the master
+
+    Candidate 1: 1730 to 1800
+    Missing ring: 1765 falls between rings 245 and 246 (the year could be from 1764 to 1769).
+
+                 | |
+                 | |
+           |     | |   |               |  |
+          ||     | |   |  |       |    |  |
+     211 ---------+---------+---------+-----M---- 249
+    1730 +---------+---------+---------+--------- 1769
+           |   | | |   |  | |     |   ||  | ||
+                 | |              |       | |
+                 | |                      |
+                 | |                      |
+
+         |           |
+         |        | ||                |
+         | |      | |||            | ||
+         | ||     | |||  |      | || ||
+     250 +---------+---------+---------+ 280
+    1770 +---------+---------+---------+ 1800
+         | ||     | |||    |    | || ||
+         | |      | |||         | |  ||
+           |      |  |            |
+           |      |  |
+    """
+  with_broken_core(() => {
+    write_file("beam.txt", rings)
+    years = example("master.txt")
+    expect run_command("beam.txt:211..280 - --top 1 --width 40", input: years)
+      == printed(0, expected)
+  })
+}
+
+test "a bad range is refused, with the file's first and last rings" with scenarios {
+  with_broken_core(() => {
+    rings = "(the first ring is 1, and the last is 134)"
+    for argument in ["core.txt:81..135", "core.txt:0..80", "core.txt:1..99999999999999999999"] {
+      expect run_command("{argument} master.txt")
+        == refusal("{argument}: the range names a ring that isn't there {rings}")
+    }
+
+    expect run_command("--site east.txt core.txt:80..1 master.txt")
+      == refusal("core.txt:80..1: the range runs backward {rings}")
+  })
+}
