@@ -1,5 +1,6 @@
 // These tests run the real main on a simulated machine.
 import server/scenarios { CommandResult, read_file, run_command, write_file }
+import ./typist { type_strip }
 
 const master: [u8] = embed "../examples/master.txt"
 const beam: [u8] = embed "../examples/beam.txt"
@@ -977,5 +978,149 @@ test "a bad range is refused, with the file's first and last rings" with scenari
 
     expect run_command("--site east.txt core.txt:80..1 master.txt")
       == refusal("core.txt:80..1: the range runs backward {rings}")
+  })
+}
+
+test "both pieces of a broken core help a site" with scenarios {
+  expected = """
+    # core.txt:81..134, round 1
+    # Dated: 1761 to 1814.
+    # The marks don't pin down rings 81 to 82, so the first year could be off.
+    # The marks don't pin down rings 132 to 134, so the last year could be off.
+    #
+    # Rank  First  Last  Score  Overlap  Supposing
+    #    1   1761  1814    426       54  -
+
+    # east.txt, round 1
+    # Dated: 1680 to 1749.
+    # The rings before 1700 lie outside the master, so they're only counted.
+    # The marks don't pin down rings 1 to 20, so the first year could be off.
+    # The marks don't pin down rings 61 to 70, so the last year could be off.
+    #
+    # Rank  First  Last  Score  Overlap  Supposing
+    #    1   1680  1749    259       50  -
+
+    # core.txt:1..80, round 1
+    # Dated: 1675 to 1754.
+    # The rings before 1700 lie outside the master, so they're only counted.
+    # The marks don't pin down rings 1 to 25, so the first year could be off.
+    # The marks don't pin down rings 76 to 80, so the last year could be off.
+    #
+    # Rank  First  Last  Score  Overlap  Supposing
+    #    1   1675  1754    290       55  -
+
+    # Samples dated: 3 of 3. Years added: 20.
+    1680 +---------+---------+---------+---------+---------+--------- 1739
+            | | |    |       |  | |   |||   ||| || |      || |   | |
+            | | |    |       |  | |         |||           |  |     |
+            |   |            |    |         |||           |        |
+                |            |               |            |        |
+                |                            |                     |
+                                             |                     |
+                                             |                     |
+
+    1740 +---------+---------+---------+---------+---------+--------- 1799
+         |   |  | |     |   ||  | ||   | ||     | |||   ||    | || ||
+         |      | |     |   ||  | |    | ||     | |||         | |  ||
+         |      |       |       | |    | |      |  ||         | |  |
+         |                      | |    | |      |  ||         | |
+         |                      |        |      |  |            |
+         |                      |        |
+         |
+
+    1800 +---------+--------- 1819
+               | | ||       |
+               | |  |       |
+               | |  |
+               |    |
+               |
+    """
+  with_broken_core(() => {
+    expect run_command("--site core.txt:81..134 east.txt core.txt:1..80 master.txt --top 1")
+      == printed(0, expected)
+  })
+}
+
+test "overlapping pieces of one core add no year, under any of its names" with scenarios {
+  with_broken_core(() => {
+    write_file("copy.txt", example("core.txt"))
+    other = each("core.txt", "./core.txt", "copy.txt")
+    run = run_command("--site core.txt:1..80 {other}:1..79 master.txt")
+    expect run.exit_code == 0
+    expect run.stdout.contains("\n# Samples dated: 2 of 2. Years added: 0.\n")
+    expect run_command("--site core.txt:1..80 {other}:1..79 east.txt master.txt").stdout
+      .contains("\n# Samples dated: 3 of 3. Years added: 20.\n")
+  })
+}
+
+test "a piece that's named twice is a copy" with scenarios {
+  with_broken_core(() => {
+    reason = "have the same heights ring for ring, and a copy is no second witness"
+    expect run_command("--site core.txt:1..80 core.txt:1..80 master.txt")
+      == refusal("core.txt:1..80 and core.txt:1..80 {reason}")
+    expect run_command("--site core.txt core.txt:1..134 master.txt")
+      == refusal("core.txt and core.txt:1..134 {reason}")
+  })
+}
+
+test "a file's name may have colons, and MASTER is always a file's name" with scenarios {
+  with_broken_core(() => {
+    east = run_command("east.txt master.txt --top 1")
+    expect east.exit_code == 0 and east.stdout.starts_with("Dated: 1680 to 1749.\n")
+    write_file("east:12", example("east.txt"))
+    write_file("east:1..2", example("east.txt"))
+    write_file("master:1700..1710", example("master.txt"))
+    expect run_command("east:12 master.txt --top 1") == east
+    expect run_command("east:1..2:1..70 master.txt --top 1") == east
+    expect run_command("east.txt master:1700..1710 --top 1") == east
+    expect run_command("east:1..2 master.txt") == refusal("east: no such file or folder")
+    expect run_command("east.txt master.txt:1700..1819")
+      == refusal("master.txt:1700..1819: no such file or folder")
+  })
+}
+
+test "standard input takes no range" with scenarios {
+  with_broken_core(() => {
+    core = example("core.txt")
+    argument = each("-:1..80", ":1..80")
+    expect run_command("-- {argument} master.txt", input: core)
+      == refusal("{argument}: only a named file can have a range")
+    expect run_command("-:1..80 master.txt", input: core)
+      == refusal("unknown option -: (see --help)")
+  })
+}
+
+test "a mistake outside the range is still refused" with scenarios {
+  with_broken_core(() => {
+    write_file("core.txt", example("core.txt").replace("- 134", "- 135"))
+    expect run_command("core.txt:1..80 master.txt")
+      == refusal("core.txt: line 17: the label says 135, but counting the columns gives 134")
+  })
+}
+
+test "the help mentions ranges" with scenarios {
+  with_broken_core(() => {
+    expect run_command("--help").stdout.contains("a range of its ring numbers")
+  })
+}
+
+type CoreRing = Int where 0 <= it < 134
+type RowWidth = Int where 1 <= it <= 80
+
+test "a piece gives just what its rings would, typed alone with their numbers" (
+  one: CoreRing,
+  other: CoreRing,
+  label: i8,
+  width: RowWidth,
+) with scenarios {
+  set_time_limit(120s)
+  with_broken_core(() => {
+    heights = strip.read(example("core.txt"), :sample).heights
+    (from, to) = (min(one, other), max(one, other))
+    write_file("whole", type_strip(heights, label, :up, width))
+    write_file("piece", type_strip(heights[from..to + 1], label + from, :up, 60))
+    alone = run_command("piece master.txt")
+    expect alone.exit_code <= 1
+    expect run_command("whole:{label + from}..{label + to} master.txt") == alone
   })
 }
