@@ -68,6 +68,19 @@ fn files_before_ranges() -> List<Path?> {
 }
 
 fn read_sample(argument: cli.FileOrDash, file_before_range: Path?) -> Sample {
+  // The whole file is read, and the sample is the rings of its range, or else all of them.
+  claim if succeeds {
+    any read_strip(path, _, role) returned whole {
+      role == :sample
+        and result.wood == whole.heights
+        and if range.split(argument.text()).1 is some(wanted) {
+          identical(path, file_before_range) and wanted.gives(whole, result.rings)
+        } else {
+          identical(path, argument.path()) and result.rings == whole
+        }
+    }
+  }
+
   (name, some(wanted)) = range.split(argument.text())
     else return Sample.whole(read_strip(argument.path(), argument.text(), :sample))
   path = file_before_range
@@ -81,7 +94,15 @@ fn read_sample(argument: cli.FileOrDash, file_before_range: Path?) -> Sample {
   Sample { rings, wood: whole.heights }
 }
 
-fn read_master(file: cli.FileOrDash) -> Strip { read_strip(file.path(), file.text(), :master) }
+fn read_master(file: cli.FileOrDash) -> Strip {
+  claim if succeeds {
+    any read_strip(path, _, role) returned whole {
+      role == :master and identical(path, file.path()) and result == whole
+    }
+  }
+
+  read_strip(file.path(), file.text(), :master)
+}
 
 fn read_strips(options: Options) -> (List<Sample>, Strip) {
   if options.files().count(file => file.path() is none) > 1 {

@@ -22,6 +22,10 @@ spec fn Outcome.has_say(self, year: Int) -> Bool {
   @witness is some(witness) and witness.stated_say(year) is not none
 }
 
+spec fn Outcome.keeps_its_wood(self) -> Bool {
+  @witness is not some(witness) or witness.wood == @sample.wood
+}
+
 spec fn adds_no_lone_year(built: Strip, master: Strip, outcomes: [Outcome]) -> Bool {
   every year in built.first_number..built.first_number + built.heights.size {
     master.first_number <= year < master.first_number + master.heights.size or any one in outcomes {
@@ -66,7 +70,7 @@ pub fn date_site(samples: [Sample], master: Strip, settings: Settings) -> Site {
   claim new_master(master, result.outcomes) returns _
   claim result.master == new_master(master, result.outcomes)
 
-  // No year is added on the word of one sample.
+  // No year is added on the word of one sample, however many pieces of it there are.
   claim adds_no_lone_year(result.master, master, result.outcomes)
 
   // It stops at the first round that leaves no need for another.
@@ -78,6 +82,7 @@ pub fn date_site(samples: [Sample], master: Strip, settings: Settings) -> Site {
   var round = 1, outcomes = first_round(samples, master, settings)
   while needs_another_round(outcomes, round) {
     invariant are_after_round(outcomes, round, samples, master, settings)
+    invariant every outcome in outcomes { outcome.keeps_its_wood() }
 
     round += 1
     outcomes = later_round(outcomes, master, round, settings)
@@ -92,7 +97,9 @@ fn needs_another_round(outcomes: [Outcome], round: Int) -> Bool {
 }
 
 fn new_master(master: Strip, outcomes: [Outcome]) -> Strip {
-  claim adds_no_lone_year(result, master, outcomes)
+  claim if (every outcome in outcomes { outcome.keeps_its_wood() }) {
+    adds_no_lone_year(result, master, outcomes)
+  }
 
   witnesses = outcomes.filter_map(outcome => outcome.witness)
   chronology.build(master, witnesses)
@@ -128,7 +135,7 @@ fn attempt(sample: Sample, master: Strip, round: Int, settings: Settings) -> Out
     result.is_dated() == alone.is_dated
   }
 
-  claim result.sample == sample and result.round == round
+  claim result.sample == sample and result.round == round and result.keeps_its_wood()
 
   pair = Pair(sample.rings, master)
   summary = report.summarize(pair, sample.rings, settings)
