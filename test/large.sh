@@ -47,6 +47,12 @@ code=0
 grep -q '^Possible break: rings 4511 to 4993 would gain 4936 points 6 years later' out ||
   { head out; exit 1; }
 
+# Each side of that break is dated by its range.
+"$PROGRAM" sample:1..4500 master > out
+[ "$(head -n 1 out)" = "Dated: -3000 to 1499." ] || { head out; exit 1; }
+"$PROGRAM" sample:4501..4993 master > out
+[ "$(head -n 1 out)" = "Dated: 1508 to 2000." ] || { head out; exit 1; }
+
 # A site of 100 samples of 200 rings, on a master of 2,000 years. Each starts 23 years before the
 # last, so the oldest are far outside the master, and the new one has to grow to reach them.
 type_strip 1 2000 9999 1 > master
@@ -59,3 +65,12 @@ done
 "$PROGRAM" --site core* master > site
 grep '^# Dated' site | diff wanted -
 grep -q '^# Samples dated: 100 of 100. Years added: 455.$' site || { grep '^# Samples' site; exit 1; }
+
+# The same site as 100 pieces of one strip. It's all one sample, so no year is added, and only
+# the 86 that have 30 years in the master are dated.
+type_strip -477 1999 9999 -477 > trunk
+pieces=$(for first in $(seq 1800 -23 -477); do echo "trunk:$first..$((first + 199))"; done)
+code=0
+"$PROGRAM" --site $pieces master > site || code=$?
+[ "$code" = 1 ] || { echo "pieces: exit code $code, not 1"; exit 1; }
+grep -q '^# Samples dated: 86 of 100. Years added: 0.$' site || { grep '^# Samples' site; exit 1; }
