@@ -56,6 +56,18 @@ mv out site.txt
 run 0 south.txt site.txt
 grep -q '^   1   1668  1749    578 ' out
 
+# README.md's broken core: each command that it shows, with what that prints.
+sed -n '/^## Dating a piece$/,/^## Dating a whole/s/^    //p' "$examples/../README.md" | sed 1d > shown
+[ "$(grep -c '^\$ ' shown)" = 4 ]
+sed -n 's|^\$ \.\./\.\./crossdate|"$PROGRAM"|p' shown > commands
+(cd "$examples/broken" && sh 2> /dev/null) < commands > out
+grep -v '^\$ ' shown | diff - out
+
+# The limits allow the file before a range, wherever it is, and through a link.
+ln -s "$examples/broken/core.txt" link
+run 0 link:81..134 "$examples/broken/master.txt"
+run 0 "$examples/broken/core.txt:81..134" "$examples/broken/master.txt"
+
 run 2 lost.txt "$examples/master.txt"
 grep -q 'lost.txt: no such file' err
 
@@ -76,4 +88,6 @@ name=$(printf 'G\366ttingen')
 if cp "$examples/beam.txt" "$name" 2> err; then
   run 0 --site "$name" "$examples/master.txt"
   [ "$(head -n 1 out)" = "# $name, round 1" ] || { head -n 1 out; exit 1; }
+  run 0 --site "$name:1..79" "$examples/master.txt"
+  [ "$(head -n 1 out)" = "# $name:1..79, round 1" ] || { head -n 1 out; exit 1; }
 fi
