@@ -55,26 +55,30 @@ fn read_strip(path: Path?, name: Str, role: Role) -> Strip {
   }
 }
 
-// For each sample, the file that's named before its range, if it has one. The limits' `args` only
-// allows whole arguments, and their `config` allows just the paths that are read here.
-fn files_before_ranges() -> List<Path?> {
+// The path for each name that comes before a sample's range. The limits' `args` only allows whole
+// arguments, and their `config` allows just the paths that are read here.
+fn files_before_ranges() -> Map<Text, Path> {
   load(() => {
-    options = cli.given<Options>() catch _ { panic("main has already read the options") }
-    options.samples.map(argument => match range.split(argument.text()) {
-      ("-", _) | (_, none) => none
-      (name, _) => Path.read(name)
-    })
-  })
+    var files = Map<Text, Path>()
+    for argument in cli.given<Options>().samples {
+      (name, some(_)) = range.split(argument.text()) else continue
+      if name != "-" and Path.read(name) is some(path) { files[name] = path }
+    }
+
+    files
+  }) catch e {
+    fail BadInput { message: "{e}" }
+  }
 }
 
-fn read_sample(argument: cli.FileOrDash, file_before_range: Path?) -> Sample {
+fn read_sample(argument: cli.FileOrDash, files: Map<Text, Path>) -> Sample {
   // The whole file is read, and the sample is the rings of its range, or else all of them.
   claim if succeeds {
     any read_strip(path, _, role) returned whole {
       role == :sample
         and result.wood == whole.heights
-        and if range.split(argument.text()).1 is some(wanted) {
-          identical(path, file_before_range) and wanted.gives(whole, result.rings)
+        and if range.split(argument.text()) is (name, some(wanted)) {
+          identical(path, files.get(name)) and wanted.gives(whole, result.rings)
         } else {
           identical(path, argument.path()) and result.rings == whole
         }
@@ -83,7 +87,7 @@ fn read_sample(argument: cli.FileOrDash, file_before_range: Path?) -> Sample {
 
   (name, some(wanted)) = range.split(argument.text())
     else return Sample.whole(read_strip(argument.path(), argument.text(), :sample))
-  path = file_before_range
+  path = files.get(name)
     else fail BadInput { message: "{argument.text()}: only a named file can have a range" }
 
   whole = read_strip(path, name, :sample)
@@ -109,13 +113,13 @@ fn read_strips(options: Options) -> (List<Sample>, Strip) {
     fail BadInput { message: "only one of the strips can come from standard input" }
   }
 
-  paths = files_before_ranges()
+  files = files_before_ranges()
   var samples = List<Sample>()
   for done, argument in options.samples {
     invariant samples.size == done
     invariant every at, sample in samples { was_read(options.samples[at], sample) }
 
-    samples.push(read_sample(argument, paths[done]))
+    samples.push(read_sample(argument, files))
   }
 
   (samples, read_master(options.master))
