@@ -1,9 +1,10 @@
 // Dates a site's samples in rounds, each against the master that the rounds before it built.
 import parallel
 import ./chronology
-import ./placement { Pair }
+import ./placement { Pair, Placement }
 import ./report { Settings }
 import ./strip { Strip }
+import ./verdict
 import ./witness { Witness, Wood }
 
 part proofs/rounds
@@ -13,8 +14,9 @@ pub data Sample { rings: Strip, wood: Wood }
 
 pub fn Sample.whole(rings: Strip) -> Sample { Sample { rings, wood: rings.heights } }
 
-// How a sample did in the latest round that tried it. It has a witness if that round dated it.
-pub data Outcome { sample: Sample, round: Int, summary: Text, witness: Witness? }
+// How a sample did in the latest round that tried it. If that round dated it, `best` is its date,
+// and it has a witness.
+pub data Outcome { sample: Sample, round: Int, summary: Text, best: Placement, witness: Witness? }
 
 pub fn Outcome.is_dated(self) -> Bool { @witness is not none }
 
@@ -135,19 +137,19 @@ fn attempt(sample: Sample, master: Strip, round: Int, settings: Settings) -> Out
     result.is_dated() == alone.is_dated
   }
 
+  claim result.best
+    == verdict.candidates(Pair(sample.rings, master), settings.max_edits)[0].placement
   claim result.sample == sample and result.round == round and result.keeps_its_wood()
 
   pair = Pair(sample.rings, master)
   summary = report.summarize(pair, sample.rings, settings)
+  best = summary.listed[0].placement
   Outcome {
     sample,
     round,
     summary: summary.text,
-    witness: if summary.is_dated {
-      Witness(sample.wood, pair, summary.listed[0].placement)
-    } else {
-      none
-    },
+    best,
+    witness: if summary.is_dated { Witness(sample.wood, pair, best) } else { none },
   }
 }
 

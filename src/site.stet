@@ -1,8 +1,10 @@
 // Dates a whole site, and words the answer so that it's a master for later runs.
 import ./drawing
+import ./placement { Pair }
 import ./report { Report, Settings }
 import ./rounds { Outcome, Sample }
 import ./strip { Strip }
+import ./verdict
 
 pub type Refusal =
   | copied(first: Size, second: Size)  // positions among the samples, with the master after them
@@ -15,6 +17,17 @@ pub fn crossdate(names: [Text], samples: [Sample], master: Strip, settings: Sett
   spec found = rounds.date_site(samples, master, settings)
   claim if succeeds {
     result.is_dated == found.outcomes.all(outcome => outcome.is_dated())
+  }
+
+  // A site never passes if its new master would date one of its samples at another place.
+  claim if succeeds and result.is_dated {
+    every outcome in found.outcomes {
+      rings = outcome.sample.rings
+      if report.crossdate(rings, found.master, settings) returns alone and alone.is_dated {
+        date = verdict.candidates(Pair(rings, found.master), settings.max_edits)[0]
+        date.placement.is_at_place_of(outcome.best)
+      }
+    }
   }
 
   // The output reads back as the master that was built. This is checked on every call.
