@@ -3,6 +3,9 @@
 ## Open questions about the spec
 - Should a ring that's in two pieces of one core count twice in a year's height? It does, since each
   piece "has says as usual". But those pieces can't add a year between them, because of rule 9.
+- Should a conflict name the missing or doubled rings that the new master's date supposes? SPEC.md
+  has every supposed ring shown, but the line was asked for with just the years, and no ring is given
+  them. So it names none, and a run on the sample alone shows them.
 
 ## Rules that must always hold
 1. An empty column counts as a ring, even at the start or the end of a row.
@@ -21,6 +24,8 @@
 12. A run on one piece gives just the output and exit code that those rings would, typed alone with
     their numbers.
 13. A piece has every ring of its range, marked or not, and no other.
+14. A site never exits with 0 if the master that it prints would date one of its samples at another
+    place.
 
 ## Other rules
 - Years are astronomical: there's a year 0, which is 1 BC. A label has to fit in 32 bits.

@@ -14,7 +14,7 @@ import ./strip { Role, Strip }
 // Dates a skeleton plot by sliding it along a master plot. A strip is typed as strokes on a
 // baseline that has one - for each ring, with a blank line between its rows. A master's baseline
 // starts with its first year. Exits with 0 if the sample is dated, and with 1 if it's undated.
-// With --site, it exits with 0 only if every sample is dated.
+// With --site, it exits with 0 only if every sample is dated, and no date has a conflict.
 // A SAMPLE that ends in a range of its ring numbers, as core.txt:81..134 does, is just those rings.
 data Options {
   samples: Files,           // the strip to date (one or more with --site), or - for standard input

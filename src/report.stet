@@ -304,7 +304,7 @@ fn ranking(listed: [Candidate]) -> Text {
   unicode.format_table(rows, [:right, :right, :right, :right, :right])
 }
 
-fn dates(candidate: Candidate) -> Text {
+pub fn dates(candidate: Candidate) -> Text {
   "{candidate.placement.first_year} to {candidate.last_year}"
 }
 

@@ -1,8 +1,11 @@
 // Dates a whole site, and words the answer so that it's a master for later runs.
+import parallel
+import ./conflict
 import ./drawing
 import ./placement { Pair }
 import ./report { Report, Settings }
 import ./rounds { Outcome, Sample }
+import ./search { Candidate }
 import ./strip { Strip }
 import ./verdict
 
@@ -10,13 +13,16 @@ pub type Refusal =
   | copied(first: Size, second: Size)  // positions among the samples, with the master after them
   | year_out_of_range(Int)             // no label could give it, so the output wouldn't read back
 
-// `names` has the name of each sample's file. The site is dated if every sample is.
+// `names` has the name of each sample's file. The site is dated if every sample is, and none has a
+// conflict.
 pub fn crossdate(names: [Text], samples: [Sample], master: Strip, settings: Settings) -> Report {
   require names.size == samples.size
 
   spec found = rounds.date_site(samples, master, settings)
   claim if succeeds {
-    result.is_dated == found.outcomes.all(outcome => outcome.is_dated())
+    result.is_dated == every outcome in found.outcomes {
+      outcome.is_dated() and conflict.find(outcome, found.master, settings) is none
+    }
   }
 
   // A site never passes if its new master would date one of its samples at another place.
@@ -46,8 +52,9 @@ pub fn crossdate(names: [Text], samples: [Sample], master: Strip, settings: Sett
     if i32.of(year) is none { fail Refusal.year_out_of_range(year) }
   }
 
+  conflicts = parallel.map(site.outcomes, outcome => conflict.find(outcome, site.master, settings))
   var text = ""
-  for at, outcome in site.outcomes { text.add("{section(names[at], outcome)}\n") }
+  for at, outcome in site.outcomes { text.add("{section(names[at], outcome, conflicts[at])}\n") }
 
   dated = site.outcomes.count(outcome => outcome.is_dated())
   added = site.master.heights.size - master.heights.size
@@ -55,7 +62,7 @@ pub fn crossdate(names: [Text], samples: [Sample], master: Strip, settings: Sett
   text.add(drawing.draw_master(site.master, settings.width))
   if read_back(text) != site.master { panic("the output doesn't read back as the new master") }
 
-  Report { is_dated: dated == samples.size, text }
+  Report { is_dated: dated == samples.size and conflicts.all(date => date is none), text }
 }
 
 spec fn are_all_different(strips: [Strip]) -> Bool {
@@ -79,13 +86,16 @@ fn find_copy(strips: [Strip]) -> (Size, Size)? {
   none
 }
 
-// A sample's heading and summary, as comments.
-fn section(name: Str, outcome: Outcome) -> Text {
+// A sample's heading and summary, as comments. Any conflict goes straight after the date.
+fn section(name: Str, outcome: Outcome, other_date: Candidate?) -> Text {
   // An LF would end the comment, and a strip with a bare CR is refused.
   one_line = name.replace("\n", `\n`).replace("\r", `\r`)
   var text = "# {one_line}, round {outcome.round}\n"
-  for line in outcome.summary.lines() {
+  for at, line in outcome.summary.lines() {
     text.add(if line.is_empty() { "#\n" } else { "# {line}\n" })
+    if at == 0 and other_date is some(date) {
+      text.add("# Conflict: the new master dates it {report.dates(date)}.\n")
+    }
   }
 
   text

@@ -133,13 +133,14 @@ pub fn is_near_tie(best: Candidate, other: Candidate) -> Bool {
 
 fn is_too_close(best: Candidate, other: Candidate) -> Bool { best.score - other.score < min_lead }
 
-// Whether two candidates start so near each other that their edits could bring them into step. They
-// may then owe their scores to the same marks, which doesn't make them rivals.
-fn is_variation(a: Candidate, b: Candidate) -> Bool {
-  claim result == a.placement.is_at_place_of(b.placement)
+fn is_variation(a: Candidate, b: Candidate) -> Bool { is_same_place(a.placement, b.placement) }
 
-  edits = a.placement.edits.size + b.placement.edits.size
-  (a.placement.first_year - b.placement.first_year).abs() <= edits
+// Whether two placements start so near each other that their edits could bring them into step. They
+// may then owe their scores to the same marks, which doesn't make them rivals.
+pub fn is_same_place(a: Placement, b: Placement) -> Bool {
+  claim result == a.is_at_place_of(b)
+
+  (a.first_year - b.first_year).abs() <= a.edits.size + b.edits.size
 }
 
 // Picks up to `size` candidates in order. Every good match has a crowd of variations with needless

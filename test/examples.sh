@@ -56,6 +56,12 @@ mv out site.txt
 run 0 south.txt site.txt
 grep -q '^   1   1668  1749    578 ' out
 
+# README.md's conflict.
+run 1 --site "$examples"/conflict/north.txt "$examples"/conflict/south.txt \
+  "$examples"/conflict/post.txt "$examples"/conflict/master.txt
+grep -A 2 post.txt out | sed '1s|.*/|# |' > found
+sed -n '/^    # post.txt/,/^    # Conflict/s/^    //p' "$examples/../README.md" | diff - found
+
 # README.md's broken core: each command that it shows, with what that prints.
 sed -n '/^## Dating a piece$/,/^## Dating a whole/s/^    //p' "$examples/../README.md" | sed 1d > shown
 [ "$(grep -c '^\$ ' shown)" = 4 ]

@@ -1,0 +1,48 @@
+import ./placement { Edit, Placement }
+import ./rounds { Sample }
+import ./witness { Witness }
+
+const usual = Settings { max_edits: 2, min_overlap: 30, top: 1, width: 60 }
+
+// Forty rings, which don't resemble themselves at any other offset.
+const pattern: List<Size> = [
+  2, 0, 0, 3, 1, 0, 0, 0, 0, 2, 0, 3, 0, 0, 0, 0, 0, 0, 3, 0,
+  0, 0, 1, 2, 0, 0, 0, 3, 0, 0, 0, 0, 0, 2, 0, 1, 0, 0, 0, 3,
+]
+
+fn from_1700(heights: List<Size>) -> Strip { Strip { first_number: 1700, heights } }
+
+// The outcome of a round that dated these rings from `first_year`, with so many missing rings.
+fn dated(heights: List<Size>, first_year: Int, missing: Size = 0) -> Outcome {
+  edits = List.filled_by(missing, at => Edit { year: first_year + 10 + at, kind: :missing })
+  Outcome {
+    sample: Sample.whole(Strip { first_number: 1, heights }),
+    round: 1,
+    summary: "",
+    best: Placement { first_year, edits },
+    witness: Witness { wood: heights, first_year, says: [] },
+  }
+}
+
+test "two dates conflict if they start further apart than the edits that they have between them" {
+  earlier_edits = each(0..3)
+  (rings, later_edits) = each((pattern, 0), (pattern[..18] + pattern[19..], 1))
+  for apart in -4..=4 {
+    found = find(dated(rings, 1700 + apart, earlier_edits), from_1700(pattern), usual)
+    if apart.abs() > earlier_edits + later_edits {
+      expect found?.placement.first_year == 1700 and found?.last_year == 1739
+    } else {
+      expect found is none
+    }
+  }
+}
+
+test "there's no conflict if the new master leaves the sample undated" {
+  outcome = dated(pattern, 1900)
+  expect find(outcome, from_1700(pattern + pattern), usual) is none
+  expect find(outcome, from_1700(pattern), Settings { ..usual, min_overlap: 41 }) is none
+}
+
+test "an undated sample has no conflict" {
+  expect find(Outcome { ..dated(pattern, 1900), witness: none }, from_1700(pattern), usual) is none
+}
