@@ -1193,3 +1193,42 @@ test "a date that the site's own master contradicts is pointed out, and exits wi
     expect run_command("post.txt -", input: run.stdout).stdout.starts_with("Dated: 1615 to 1684.\n")
   })
 }
+
+fn shared_ring(first: Str, second: Str) -> CommandResult {
+  refusal("{first} and {second} overlap in one core, so a ring would count twice")
+}
+
+test "a piece can't be dated by its own marks in another" with scenarios {
+  with_broken_core(() => {
+    expect run_command("core.txt:1..110 master.txt").exit_code == 1
+    expect run_command("--site core.txt:1..80 core.txt:1..110 master.txt")
+      == shared_ring("core.txt:1..80", "core.txt:1..110")
+  })
+}
+
+test "a shared ring is found by its place in the file, whatever the labels" with scenarios {
+  with_broken_core(() => {
+    heights = strip.read(example("core.txt"), :sample).heights
+    write_file("again.txt", type_strip(heights, 201, :up, 50))
+    expect run_command("--site core.txt:1..80 again.txt:280..334 master.txt")
+      == shared_ring("core.txt:1..80", "again.txt:280..334")
+    expect run_command("--site core.txt:1..80 again.txt:281..334 master.txt").exit_code == 0
+  })
+}
+
+test "a sample with no range has all its rings" with scenarios {
+  with_broken_core(() => {
+    expect run_command("--site core.txt:134..134 east.txt - master.txt", input: example("core.txt"))
+      == shared_ring("core.txt:134..134", "standard input")
+  })
+}
+
+test "a piece of the master is refused in a site, but may be dated alone" with scenarios {
+  with_broken_core(() => {
+    reason =
+      "is cut from a strip with the same heights as master.txt, so its rings would count twice"
+    expect run_command("--site master.txt:1700..1818 master.txt")
+      == refusal("master.txt:1700..1818 {reason}")
+    expect run_command("master.txt:1700..1818 master.txt").exit_code == 0
+  })
+}
