@@ -77,6 +77,7 @@ fn read_sample(argument: cli.FileOrDash, files: Map<Text, Path>) -> Sample {
     any read_strip(path, _, role) returned whole {
       role == :sample
         and result.wood == whole.heights
+        and result.start == result.rings.first_number - whole.first_number
         and if range.split(argument.text()) is (name, some(wanted)) {
           identical(path, files.get(name)) and wanted.gives(whole, result.rings)
         } else {
@@ -95,7 +96,7 @@ fn read_sample(argument: cli.FileOrDash, files: Map<Text, Path>) -> Sample {
     fail BadInput { message: "{argument.text()}: {misfit.message(whole)}" }
   }
 
-  Sample { rings, wood: whole.heights }
+  Sample { rings, wood: whole.heights, start: rings.first_number - whole.first_number }
 }
 
 fn read_master(file: cli.FileOrDash) -> Strip {

@@ -9,10 +9,11 @@ import ./witness { Witness, Wood }
 
 part proofs/rounds
 
-// The rings to date, which may be just a piece of their wood.
-pub data Sample { rings: Strip, wood: Wood }
+// The rings to date, which may be just a piece of their wood. `start` is the place of the first one
+// in the wood, counted from 0.
+pub data Sample { rings: Strip, wood: Wood, start: Size }
 
-pub fn Sample.whole(rings: Strip) -> Sample { Sample { rings, wood: rings.heights } }
+pub fn Sample.whole(rings: Strip) -> Sample { Sample { rings, wood: rings.heights, start: 0 } }
 
 // How a sample did in the latest round that tried it. If that round dated it, `best` is its date,
 // and it has a witness.

@@ -27,8 +27,10 @@ fn cut_site(seed: u16) -> (List<Sample>, Strip) {
   master = Strip { first_number: rng.below(200) - 100, heights: years[50..100] }
   if rng.below(3) == 0 {
     wood = copy samples[0].wood
-    samples.push(Sample { rings: Strip { first_number: 1, heights: wood[..wood.size - 3] }, wood })
-    samples.push(Sample { rings: Strip { first_number: 4, heights: wood[3..] }, wood })
+    for start in [0, 3] {
+      rings = Strip { first_number: start + 1, heights: wood[start..start + wood.size - 3] }
+      samples.push(Sample { rings, wood, start })
+    }
   }
 
   (samples, master)

@@ -44,6 +44,11 @@ pub fn crossdate(names: [Text], samples: [Sample], master: Strip, settings: Sett
     are_all_different(samples.map(sample => sample.rings) + [master])
   }
 
+  // No ring counts twice, whether in two samples, or in a sample and the master.
+  claim if succeeds {
+    have_no_ring_in_common(samples) and every sample in samples { sample.wood != master.heights }
+  }
+
   strips = samples.map(sample => sample.rings) + [master]
   if find_copy(strips) is some((first, second)) { fail Refusal.copied(first, second) }
 
@@ -84,6 +89,21 @@ fn find_copy(strips: [Strip]) -> (Size, Size)? {
   }
 
   none
+}
+
+// Whether a sample has the ring at this place in its wood.
+spec fn has_ring(sample: Sample, place: Int) -> Bool {
+  sample.start <= place < sample.start + sample.rings.heights.size
+}
+
+spec fn share_a_ring(one: Sample, other: Sample) -> Bool {
+  one.wood == other.wood and any place: Int { has_ring(one, place) and has_ring(other, place) }
+}
+
+spec fn have_no_ring_in_common(samples: [Sample]) -> Bool {
+  every at, later in samples {
+    every earlier in 0..at { not share_a_ring(samples[earlier], later) }
+  }
 }
 
 // A sample's heading and summary, as comments. Any conflict goes straight after the date.
