@@ -1,8 +1,6 @@
 # Notes
 
 ## Open questions about the spec
-- Should a ring that's in two pieces of one core count twice in a year's height? It does, since each
-  piece "has says as usual". But those pieces can't add a year between them, because of rule 9.
 - Should a conflict name the missing or doubled rings that the new master's date supposes? SPEC.md
   has every supposed ring shown, but the line was asked for with just the years, and no ring is given
   them. So it names none, and a run on the sample alone shows them.
@@ -26,6 +24,7 @@
 13. A piece has every ring of its range, marked or not, and no other.
 14. A site never exits with 0 if the master that it prints would date one of its samples at another
     place.
+15. No ring of a core counts twice in a site.
 
 ## Other rules
 - Years are astronomical: there's a year 0, which is 1 BC. A label has to fit in 32 bits.
@@ -56,8 +55,9 @@
 - A site whose new master would have a year that doesn't fit in 32 bits is refused, for rule 11.
 - A site's files are read in order, each with its range, and only the first mistake is reported.
   Copies are looked for after that, whatever their labels and wrapping, and only the first pair is
-  named. It's the pieces that are compared, and they're named with their ranges.
-- For rule 9, pieces are of one sample if their whole files have the same heights ring for ring,
+  named. It's the pieces that are compared, and they're named with their ranges. Then come the first
+  two samples that share a ring, and then the first that's cut from the master.
+- For rules 9 and 15, pieces are of one sample if their whole files have the same heights ring for ring,
   whatever the files are called. The program doesn't guess that other files are the same wood.
 - A range's numbers are digits, with or without a `-`. One that's too large for any strip is still
   a range, and is refused. Only the last range in an argument is one, so `a:1..2:5..9` is a piece of

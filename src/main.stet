@@ -144,16 +144,21 @@ fn date_files(options: Options) -> Report {
 }
 
 fn explain(refusal: site.Refusal, options: Options) -> Text {
+  names: List<Text> = options.files().map(file => "{name_in_errors(file.text())}")
+  master = name_in_errors(options.master.text())
   match refusal {
     :copied(first, second) => {
-      files = options.files()
-      both = "{name_in_errors(files[first].text())} and {name_in_errors(files[second].text())}"
+      both = "{names[first]} and {names[second]}"
       "{both} have the same heights ring for ring, and a copy is no second witness"
     }
-    :year_out_of_range(year) => {
-      name = name_in_errors(options.master.text())
-      "{name}: the new master would reach the year {year}, which no label can hold"
+    :overlapping(first, second) =>
+      "{names[first]} and {names[second]} overlap in one core, so a ring would count twice"
+    :cut_from_master(at) => {
+      source = "a strip with the same heights as {master}"
+      "{names[at]} is cut from {source}, so its rings would count twice"
     }
+    :year_out_of_range(year) =>
+      "{master}: the new master would reach the year {year}, which no label can hold"
   }
 }
 

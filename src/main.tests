@@ -1041,14 +1041,16 @@ test "both pieces of a broken core help a site" with scenarios {
   })
 }
 
-test "overlapping pieces of one core add no year, under any of its names" with scenarios {
+test "pieces of one core that get the same years add none, under any of its names" with scenarios {
   with_broken_core(() => {
+    heights = strip.read(example("core.txt"), :sample).heights
+    write_file("core.txt", type_strip(heights[..80] + heights[..79], 1, :up, 60))
     write_file("copy.txt", example("core.txt"))
     other = each("core.txt", "./core.txt", "copy.txt")
-    run = run_command("--site core.txt:1..80 {other}:1..79 master.txt")
+    run = run_command("--site core.txt:1..80 {other}:81..159 master.txt")
     expect run.exit_code == 0
     expect run.stdout.contains("\n# Samples dated: 2 of 2. Years added: 0.\n")
-    expect run_command("--site core.txt:1..80 {other}:1..79 east.txt master.txt").stdout
+    expect run_command("--site core.txt:1..80 {other}:81..159 east.txt master.txt").stdout
       .contains("\n# Samples dated: 3 of 3. Years added: 20.\n")
   })
 }

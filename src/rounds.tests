@@ -5,7 +5,8 @@ const usual = Settings { max_edits: 2, min_overlap: 30, top: 2, width: 60 }
 
 // Cuts up to six samples from 150 years, of which the master has the middle 50. A sample may have a
 // few wrong marks, lack a ring, have one too many, or come from somewhere else. Some sites also
-// have two overlapping pieces of their first sample.
+// have two overlapping pieces of their first sample. The command refuses those, but they're the
+// simplest way to give one core two says in a year.
 fn cut_site(seed: u16) -> (List<Sample>, Strip) {
   var rng = random.new(seed), samples = List<Sample>()
   years = List.filled_by(150, _ => mark(edit rng))

@@ -9,9 +9,12 @@ import ./search { Candidate }
 import ./strip { Strip }
 import ./verdict
 
+// Its positions are among the samples, with the master after them.
 pub type Refusal =
-  | copied(first: Size, second: Size)  // positions among the samples, with the master after them
-  | year_out_of_range(Int)             // no label could give it, so the output wouldn't read back
+  | copied(first: Size, second: Size)
+  | overlapping(first: Size, second: Size)
+  | cut_from_master(Size)
+  | year_out_of_range(Int)  // no label could give it, so the output wouldn't read back
 
 // `names` has the name of each sample's file. The site is dated if every sample is, and none has a
 // conflict.
@@ -51,6 +54,10 @@ pub fn crossdate(names: [Text], samples: [Sample], master: Strip, settings: Sett
 
   strips = samples.map(sample => sample.rings) + [master]
   if find_copy(strips) is some((first, second)) { fail Refusal.copied(first, second) }
+  if find_overlap(samples) is some((first, second)) { fail Refusal.overlapping(first, second) }
+  if samples.find_where(sample => sample.wood == master.heights) is some(at) {
+    fail Refusal.cut_from_master(at)
+  }
 
   site = rounds.date_site(samples, master, settings)
   for year in [site.master.first_number, site.master.first_number + site.master.heights.size - 1] {
@@ -104,6 +111,30 @@ spec fn have_no_ring_in_common(samples: [Sample]) -> Bool {
   every at, later in samples {
     every earlier in 0..at { not share_a_ring(samples[earlier], later) }
   }
+}
+
+fn find_overlap(samples: [Sample]) -> (Size, Size)? {
+  claim (result is none) == have_no_ring_in_common(samples)
+  claim if result is some((first, second)) {
+    first < second < samples.size and share_a_ring(samples[first], samples[second])
+  }
+
+  for at, later in samples {
+    if samples[..at].find_where(other => overlap(other, later)) is some(earlier) {
+      return (earlier, at)
+    }
+  }
+
+  none
+}
+
+fn overlap(one: Sample, other: Sample) -> Bool {
+  claim result == share_a_ring(one, other)
+
+  first = max(one.start, other.start)
+  stop = min(one.start + one.rings.heights.size, other.start + other.rings.heights.size)
+  prove if first < stop { has_ring(one, first) and has_ring(other, first) }
+  first < stop and one.wood == other.wood
 }
 
 // A sample's heading and summary, as comments. Any conflict goes straight after the date.

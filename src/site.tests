@@ -80,3 +80,26 @@ test "the output reads back as the new master, with any name and at any width" (
   expect strip.read(crossdate([name], samples, master, settings).text, :master)
     == rounds.date_site(samples, master, settings).master
 }
+
+type Place = Int where 0 <= it < 12
+
+// No two runs of its rings are alike, so no piece is a copy of another.
+const core: List<Size> = [1, 2, 3, 4, 5, 6, 7, 8, 9, 10, 11, 12]
+
+fn piece(one_end: Size, other_end: Size) -> Sample {
+  start = min(one_end, other_end)
+  rings = Strip { first_number: 1, heights: core[start..max(one_end, other_end) + 1] }
+  Sample { rings, wood: core, start }
+}
+
+test "a site of pieces is refused exactly when it has one of their rings twice" (
+  first: (Place, Place),
+  rest: List<(Place, Place)>,
+) {
+  samples = ([first] + rest.first_items(2)).map(((one, other)) => piece(one, other))
+  rings = samples.flat_map(one => one.rings.heights)
+  names: List<Text> = samples.map(_ => "core")
+  master = Strip { first_number: 1700, heights: pattern }
+  is_refused = crossdate(names, samples, master, usual).text.is_empty() catch _ { true }
+  expect is_refused == (Set.of(rings).size < rings.size)
+}

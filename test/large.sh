@@ -66,11 +66,20 @@ done
 grep '^# Dated' site | diff wanted -
 grep -q '^# Samples dated: 100 of 100. Years added: 455.$' site || { grep '^# Samples' site; exit 1; }
 
-# The same site as 100 pieces of one strip. It's all one sample, so no year is added, and only
-# the 86 that have 30 years in the master are dated.
-type_strip -477 1999 9999 -477 > trunk
-pieces=$(for first in $(seq 1800 -23 -477); do echo "trunk:$first..$((first + 199))"; done)
+# The same site as 100 pieces of one strip, which has the cores end to end. It's all one sample, so
+# no year is added, and only the 86 that have 30 years in the master are dated.
+for at in $(seq 0 99); do
+  first=$((1800 - 23 * at))
+  type_strip "$first" $((first + 199)) 9999 $((200 * at + 1))
+done > trunk
+pieces=$(for first in $(seq 1 200 20000); do echo "trunk:$first..$((first + 199))"; done)
 code=0
 "$PROGRAM" --site $pieces master > site || code=$?
 [ "$code" = 1 ] || { echo "pieces: exit code $code, not 1"; exit 1; }
 grep -q '^# Samples dated: 86 of 100. Years added: 0.$' site || { grep '^# Samples' site; exit 1; }
+
+# One more piece would count a ring twice.
+code=0
+"$PROGRAM" --site $pieces trunk:20000..20000 master > site 2> err || code=$?
+[ "$code" = 2 ] && [ ! -s site ] || { echo "overlap: exit code $code, not 2"; exit 1; }
+grep -q 'trunk:19801..20000 and trunk:20000..20000 overlap' err || { cat err; exit 1; }
