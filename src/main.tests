@@ -1234,3 +1234,90 @@ test "a piece of the master is refused in a site, but may be dated alone" with s
     expect run_command("master.txt:1700..1818 master.txt").exit_code == 0
   })
 }
+
+fn sample_as_master(name: Str, line: Int) -> CommandResult {
+  signs = "its strokes stand and its first number is 1"
+  refusal(
+    "{name}: line {line}: this looks like a sample, since {signs} (hanging strokes would make it a master)"
+  )
+}
+
+test "a forgotten master is noticed" with scenarios {
+  with_site(() => {
+    expect run_command(each("--site north.txt south.txt", "north.txt south.txt"))
+      == sample_as_master("south.txt", 8)
+    expect run_command("north.txt -", input: example("south.txt"))
+      == sample_as_master("standard input", 8)
+  })
+}
+
+test "swapped files are noticed" with scenarios {
+  with_examples(() => {
+    expect run_command("master beam") == sample_as_master("beam", 6)
+  })
+}
+
+test "a master whose strokes hang may start in the year 1" with scenarios {
+  years = """
+    1 ---------+---------+---------+---------+---------+---------+ 60
+                   ||      |     |       |    || |    |   ||   ||
+                   ||      |     |             | |    |   ||   |
+                           |                   |      |    |   |
+                                               |      |        |
+                                               |
+
+    61 ---------+---------+-- 82
+       | |       || |   ||  |
+       | |       |          |
+       | |
+         |
+         |
+    """
+  expected = """
+    Dated: -7 to 92, supposing 63 missing.
+    The rings before 1 lie outside the master, so they're only counted.
+    The rings after 82 lie outside the master, so they're only counted.
+    The marks don't pin down rings 1 to 22, so the first year could be off.
+    The marks don't pin down rings 90 to 99, so the last year could be off.
+
+    Rank  First  Last  Score  Overlap  Supposing
+       1     -7    92    280       81  63 missing
+
+    The sample is above, with its ring numbers, and the master is below, with its years.
+    M missing ring   DD doubled ring   = the same year again   . outside the master
+
+    Candidate 1: -7 to 92
+    Missing ring: 63 falls between rings 70 and 71.
+
+                                                        |
+            |                |                          |      |
+            |               ||      |     |             |      |
+       | |  |               ||      |     |             |     ||
+       | || |               ||      |     |    |  |    || |   ||
+     1 ---------+---------+---------+---------+---------+---------+ 60
+    -7 ........---------+---------+---------+---------+---------+-- 52
+                            ||      |     |       |    || |    |
+                            ||      |     |             | |    |
+                                    |                   |      |
+                                                        |      |
+                                                        |
+
+                                    |      |
+                         |          |  |   | |
+             | |         |          |  ||  | |
+             | |         |      ||  || ||  | |
+    61 ---------+M---------+---------+--------- 99
+    53 -------+---------+---------+--.......... 92
+       ||   || | |       || |   ||  |
+       ||   |  | |       |          |
+        |   |  | |
+            |    |
+                 |
+    """
+  with_site(() => {
+    expect run_command("north.txt - --top 1", input: years) == printed(0, expected)
+    site = run_command("--site north.txt -", input: years)
+    expect site.stdout.contains("Years added: 0.\n 1 ---")
+    expect run_command("north.txt -", input: site.stdout).exit_code == 0
+  })
+}
