@@ -84,6 +84,26 @@ test "each row may have its own length, indent and labels" (
   expect read(text, :sample) == Strip { first_number, heights }
 }
 
+test "a strip with a first label is a master too, unless it's typed just as a sample would be" (
+  first: TypedRow,
+  rest: List<TypedRow>,
+  any_label: i16,
+) {
+  label: Int = each(any_label, -1, 0, 1, 2)
+  direction = each(Direction.all)
+  var text = "", number = label
+  for typed in [TypedRow { ..first, has_first: true }] + rest {
+    text.add(typed.text(number, direction))
+    number += typed.columns.size
+  }
+
+  if label == 1 and direction == :up and text.contains("|") {
+    expect complaint(text, :master).contains("looks like a sample")
+  } else {
+    expect read(text, :master) == read(text, :sample)
+  }
+}
+
 test "line endings, trailing blanks and comments change nothing" {
   text = "\u{feff}\r\n |  \t\r\n  # inside a row\r\n--- \r\n \r\n\r\n|\r\n-"
   expect read(text, :sample).heights == [0, 1, 0, 1]
