@@ -29,7 +29,9 @@
 ## Other rules
 - Years are astronomical: there's a year 0, which is 1 BC. A label has to fit in 32 bits.
 - A sample's rings are numbered from 1, unless its first baseline starts with another number.
-- Either strip's strokes may stand or hang, but all the rows of one strip go the same way.
+- Either strip's strokes may stand or hang, but all the rows of one strip go the same way. The
+  exception is a master that starts in the year 1, whose strokes have to hang, if it has any. That's
+  checked after its other mistakes, and the line that's named is its first baseline's.
 - A strip that could be misread is refused, with its line number, and is never guessed at.
 - A missing or doubled ring is only supposed strictly inside the overlap, and one to a year. Rings
   outside the master are dated by counting, and a dated verdict says so.

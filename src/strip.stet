@@ -19,7 +19,14 @@ pub fn read(text: Str, role: Role) -> Strip {
   }
 
   check_directions(rows)
-  join(rows, first.first_label else 1)
+  strip = join(rows, first.first_label else 1)
+
+  // Its ring numbers would pass for years.
+  if role == :master and strip.first_number == 1 and rows.any(one => one.direction == :up) {
+    fail Typo { line: first.line, mistake: :looks_like_a_sample }
+  }
+
+  strip
 }
 
 fn read_rows(text: Str) -> List<Row> {

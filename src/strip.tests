@@ -44,7 +44,8 @@ test "a strip reads the same however it's wrapped" (
   width: Width,
 ) {
   heights = ([first] + rest).map(height => Size(height))
-  expect read(type_strip(heights, first_number, direction, width), :master)
+  role: Role = if first_number == 1 and direction == :up { :sample } else { :master }
+  expect read(type_strip(heights, first_number, direction, width), role)
     == Strip { first_number, heights }
 }
 

@@ -13,6 +13,7 @@ pub type Mistake =
   | floating_stroke
   | turned_over
   | no_first_year
+  | looks_like_a_sample
   | wrong_label(label: Int, counted: Int)
   | no_rings
 
@@ -39,6 +40,10 @@ fn Mistake.message(self) -> Text {
     :floating_stroke => "this stroke doesn't reach its baseline"
     :turned_over => "this row's strokes point the other way from those of the rows before it"
     :no_first_year => "a master's first baseline needs its first year, as in 1700 -----"
+    :looks_like_a_sample => {
+      signs = "its strokes stand and its first number is 1"
+      "this looks like a sample, since {signs} (hanging strokes would make it a master)"
+    }
     :wrong_label(label, counted) =>
       "the label says {label}, but counting the columns gives {counted}"
     :no_rings => "there's no strip here (it needs a baseline, with one - for each ring)"
