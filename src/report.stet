@@ -106,6 +106,13 @@ pub fn crossdate(sample: Strip, master: Strip, settings: Settings) -> Report {
   // A date names every ring that the marks don't pin down to its year.
   claim if result.is_dated { warns_of_loose_rings(result.text, strips, best.placement) }
 
+  // It says so at once if the rings between its first and last years could well be read otherwise.
+  claim every other: Placement {
+    if result.is_dated and verdict.is_close_reading(other, best.placement, strips, settings.max_edits) {
+      result.text.starts_with("{date_line(best)}Another reading of these years scores ")
+    }
+  }
+
   // The best candidate is always drawn, and so is a rival if there's a near tie.
   claim shows(result.text, 1, best)
   claim if verdict.has_near_tie(found) {

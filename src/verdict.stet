@@ -26,6 +26,16 @@ pub spec fn has_near_tie(ranked: [Candidate]) -> Bool {
   any at in 1..ranked.size { nearly_ties(ranked[0], ranked[at]) }
 }
 
+// Whether a placement has a date's years and another number of edits, and is within 20 points.
+pub spec fn is_close_reading(other: Placement, date: Placement, pair: Pair, max_edits: Int) -> Bool {
+  pair.allows(other)
+    and other.edits.size <= max_edits
+    and other.edits.size != date.edits.size
+    and other.first_year == date.first_year
+    and other.end(pair.sample.size) == date.end(pair.sample.size)
+    and pair.fit(date) - pair.fit(other) < 20
+}
+
 // Ranks the candidates that a verdict rests on, with one for each pair of dates.
 //
 // The best way to get a rival's dates may be to copy the best candidate, with an edit near each
