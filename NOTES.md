@@ -25,6 +25,8 @@
 14. A site never exits with 0 if the master that it prints would date one of its samples at another
     place.
 15. No ring of a core counts twice in a site.
+16. A date always tells me when a reading with its years, and another number of edits, is within 20
+    points. As for any candidate, that's among the readings that `--edits` allows.
 
 ## Other rules
 - Years are astronomical: there's a year 0, which is 1 BC. A label has to fit in 32 bits.

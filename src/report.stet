@@ -108,9 +108,16 @@ pub fn crossdate(sample: Strip, master: Strip, settings: Settings) -> Report {
 
   // It says so at once if the rings between its first and last years could well be read otherwise.
   claim every other: Placement {
-    if result.is_dated and verdict.is_close_reading(other, best.placement, strips, settings.max_edits) {
+    if result.is_dated
+        and verdict.is_close_reading(other, best.placement, strips, settings.max_edits) {
       result.text.starts_with("{date_line(best)}Another reading of these years scores ")
     }
+  }
+
+  // The reading that it names is the best of them.
+  claim if result.is_dated
+      and verdict.another_reading(strips, best, settings.max_edits) is some(other) {
+    result.text.starts_with("{date_line(best)}{reading_line(other)}")
   }
 
   // The best candidate is always drawn, and so is a rival if there's a near tie.
@@ -140,7 +147,7 @@ pub fn summarize(pair: Pair, sample: Strip, settings: Settings) -> Summary {
   listed = shortlist.first_items(room)
 
   var text = if doubts.is_empty() {
-    dated(pair, listed[0], sample)
+    dated(pair, listed[0], sample, settings.max_edits)
   } else {
     undated(doubts, listed, past_limit, sample, settings)
   }
@@ -209,13 +216,15 @@ fn date_line(best: Candidate) -> Text {
   text
 }
 
-fn dated(pair: Pair, best: Candidate, sample: Strip) -> Text {
+fn dated(pair: Pair, best: Candidate, sample: Strip, max_edits: search.EditLimit) -> Text {
   proved require best.is_accurate(pair)
 
   claim result.starts_with(date_line(best))
   claim warns_of_loose_rings(result, pair, best.placement)
 
   var text = date_line(best)
+  if verdict.another_reading(pair, best, max_edits) is some(other) { text.add(reading_line(other)) }
+
   (first, last) = pair.shared_years(best.placement)
   if first > best.placement.first_year { text.add(only_counted("before {first}")) }
   if last < best.last_year { text.add(only_counted("after {last}")) }
@@ -226,6 +235,14 @@ fn dated(pair: Pair, best: Candidate, sample: Strip) -> Text {
   }
 
   text
+}
+
+fn reading_line(other: Candidate) -> Text {
+  claim result.starts_with("Another reading of these years scores ")
+
+  edits = other.placement.edits
+  supposed = if edits.is_empty() { "no missing or doubled ring" } else { edit_list(edits) }
+  "Another reading of these years scores {other.score}, supposing {supposed}.\n"
 }
 
 fn not_pinned_down(piece: Piece, sample: Strip) -> Text {

@@ -327,3 +327,59 @@ test "a summary is the report, up to the blank line above its legend" (seed: u16
   expect summary.is_dated == report.is_dated
   expect summary.text == report.text.cut_text("\nThe sample is above").0
 }
+
+// Cuts 60 years from a master of 80, and moves a short stretch of them by one year.
+fn cut_with_slipped_stretch(seed: u16) -> (List<Size>, List<Size>) {
+  var rng = random.new(seed)
+  years = List.filled_by(80, _ => pattern[rng.below(pattern.size)])
+  var rings = copy years[10..70]
+  at = 20 + rng.below(10)
+  _ = rings.remove(at)
+  rings.insert(at + rng.below(21) - 10, 0)
+  (rings, years)
+}
+
+// Tries every pair of years for a missing ring and a doubled one.
+fn best_score_with_two_edits(pair: Pair, first_year: Int) -> Int {
+  inner = List.filled_by(pair.sample.size - 2, at => first_year + 1 + at)
+  var scores = List<Int>()
+  for missing in inner {
+    for doubled in inner.filter(year => year != missing) {
+      edits = [Edit { year: missing, kind: :missing }, Edit { year: doubled, kind: :doubled }]
+      scores.push(pair.score(Placement { first_year, edits: edits.sorted_by(one => one.year) }))
+    }
+  }
+
+  scores.max() else panic("too few rings")
+}
+
+test "a date names another reading just when one is close, and an undated verdict never does" {
+  set_time_limit(120s)
+  var named = 0, unnamed = 0
+  for seed in 0..60 {
+    (rings, years) = cut_with_slipped_stretch(u16(seed))
+    expect not answer(rings, years, Settings { ..usual, min_overlap: 61 }).text.contains("Another")
+
+    text = answer(rings, years).text
+    if not text.starts_with("Dated: 1710 to 1769") { continue }
+
+    pair =
+      Pair(Strip { first_number: 1, heights: rings }, Strip { first_number: 1700, heights: years })
+    plain = pair.score(Placement { first_year: 1710 })
+    edited = best_score_with_two_edits(pair, 1710)
+    if (plain - edited).abs() >= 20 {
+      expect not text.contains("Another")
+      unnamed += 1
+      continue
+    }
+
+    line = text.lines()[1]
+    edits = edits_named(line.words().map(word => word.trim_chars(ascii_set(",."))))
+    expect line.starts_with("Another reading of these years scores {min(plain, edited)}, supposing")
+    expect edits.size == if edited > plain { 0 } else { 2 }
+    expect pair.score(Placement { first_year: 1710, edits }) == min(plain, edited)
+    named += 1
+  }
+
+  expect named >= 3 and unnamed >= 3
+}

@@ -103,3 +103,22 @@ test "a site of pieces is refused exactly when it has one of their rings twice" 
   is_refused = crossdate(names, samples, master, usual).text.is_empty() catch _ { true }
   expect is_refused == (Set.of(rings).size < rings.size)
 }
+
+test "a conflict comes between the date and another reading of its years" {
+  date = placement.Placement { first_year: 1700 }
+  summary = "Dated: 1700 to 1739.\nAnother reading.\n"
+  outcome = Outcome { sample: sample(pattern), round: 2, summary, best: date, witness: none }
+  other = Candidate {
+    placement: placement.Placement { first_year: -39 },
+    last_year: 0,
+    overlap: 40,
+    score: 375,
+  }
+
+  expect section("a", outcome, other).lines() == [
+    "# a, round 2",
+    "# Dated: 1700 to 1739.",
+    "# Conflict: the new master dates it -39 to 0.",
+    "# Another reading.",
+  ]
+}

@@ -27,7 +27,12 @@ pub spec fn has_near_tie(ranked: [Candidate]) -> Bool {
 }
 
 // Whether a placement has a date's years and another number of edits, and is within 20 points.
-pub spec fn is_close_reading(other: Placement, date: Placement, pair: Pair, max_edits: Int) -> Bool {
+pub spec fn is_close_reading(
+  other: Placement,
+  date: Placement,
+  pair: Pair,
+  max_edits: Int,
+) -> Bool {
   pair.allows(other)
     and other.edits.size <= max_edits
     and other.edits.size != date.edits.size
@@ -99,6 +104,31 @@ fn or_hidden_rival(candidate: Candidate, best: Candidate, rivals: [Candidate]) -
 
   same_dates = rivals.filter(rival => rival.has_dates_of(candidate))
   same_dates.min_by(rival => rival.rank_key()) else candidate
+}
+
+// The ranking has just one candidate with the date's years. This finds the best reading of them
+// with another number of edits, if it's close.
+pub fn another_reading(pair: Pair, date: Candidate, max_edits: EditLimit) -> Candidate? {
+  proved require date.is_accurate(pair)
+
+  claim if result is some(found) {
+    found.is_accurate(pair) and is_close_reading(found.placement, date.placement, pair, max_edits)
+  }
+
+  // No other scores more, or as much with fewer edits.
+  claim every other: Placement {
+    if is_close_reading(other, date.placement, pair, max_edits) {
+      result is some(found) and found.stands_for(other, pair)
+    }
+  }
+
+  close = search.around(date, 0, pair, max_edits).filter(other => {
+    other.has_dates_of(date)
+      and other.placement.edits.size != date.placement.edits.size
+      and is_too_close(date, other)
+  })
+
+  close.min_by(other => other.rank_key())
 }
 
 // Returns the reasons to leave the sample undated. If there are none, `ranked[0]` is its date.

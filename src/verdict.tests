@@ -77,3 +77,33 @@ test "a near tie is always second on the shortlist" (
   expect doubts(ranked, 30, none, none).has(:near_tie)
     == (listed.size == 2 and is_near_tie(listed[0], listed[1]))
 }
+
+// Lays a sample on a master of the same length. Each stretch has one mark that's a year early,
+// which a missing ring and a doubled one can bring into step. That gains five times its strength,
+// for 120.
+fn reading_of(strengths: [Size], max_edits: EditLimit) -> (Int, Int)? {
+  pair = Pair {
+    sample: strengths.flat_map(mark => [90, 0, mark, 0, 0, 0, 90]),
+    master: strengths.flat_map(mark => [90, 0, 0, mark, 0, 0, 90]),
+    master_start: 1700,
+  }
+
+  date = candidates(pair, max_edits)[0]
+  other = try another_reading(pair, date, max_edits)
+  (other.placement.edits.size, date.score - other.score)
+}
+
+test "another reading has to be fewer than 20 points behind, and within the limit on edits" {
+  expect reading_of([20], 2) is none
+  expect reading_of([21], 2) == (2, 15)
+  expect reading_of([24], 2) == (2, 0)
+  expect reading_of([27], 2) == (0, 15)
+  expect reading_of([28], 2) is none
+  expect reading_of([24], 1) is none
+}
+
+test "of two other readings, the better is given, or else the one with fewer edits" {
+  expect reading_of([26, 23], 4) == (4, 5)
+  expect reading_of([25, 22], 4) == (0, 5)
+  expect reading_of([25, 23], 4) == (0, 5)
+}
