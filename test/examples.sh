@@ -89,6 +89,17 @@ if [ -w /dev/full ]; then
   [ "$code" = 3 ] || { echo "a site's lost output: exit code $code, not 3"; exit 1; }
 fi
 
+# Help that can't be written is lost output too.
+for option in --help -h; do
+  run 0 "$option"
+  [ "$(head -n 1 out)" = "usage: crossdate [options] SAMPLE... MASTER" ] || { cat out; exit 1; }
+  [ -w /dev/full ] || continue
+  code=0
+  "$PROGRAM" "$option" > /dev/full 2> err || code=$?
+  [ "$code" = 3 ] || { echo "lost help: exit code $code, not 3"; exit 1; }
+  grep -q '^crossdate: the output is incomplete' err
+done
+
 # A name that isn't UTF-8 is printed as it was given, where the file system allows one.
 name=$(printf 'G\366ttingen')
 if cp "$examples/beam.txt" "$name" 2> err; then
