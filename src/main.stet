@@ -32,6 +32,7 @@ Options is cli.Cli { samples as "SAMPLE", master as "MASTER" }
 
 fn Options.files(self) -> List<cli.FileOrDash> { @samples + [@master] }
 
+const exit_help: u8 = 0
 const exit_dated: u8 = 0
 const exit_undated: u8 = 1
 const exit_bad_input: u8 = 2
@@ -177,8 +178,18 @@ spec fn was_read_as_master(from: cli.FileOrDash, found: Strip) -> Bool {
   any read_master(file) returned strip { file == from and strip == found }
 }
 
+// Returns `exit_code`, unless some of the output is lost.
+fn print(output: [u8], exit_code: u8) -> u8 {
+  io.with_stdout(add => add(output)) catch e {
+    return io.report(exit_lost_output, "crossdate: the output is incomplete: {e}")
+  }
+
+  exit_code
+}
+
 fn main() -> u8 {
-  // An exit code of 0 or 1 is the verdict of a report, which was printed whole.
+  // An exit code of 0 or 1 is the verdict of a report, which was printed whole, unless it's the 0
+  // for help that was asked for and written.
   claim if result <= 1 {
     (any report.crossdate(_, _, _) returned answer {
       (result == 0) == answer.is_dated and io.printed() == answer.text
@@ -186,6 +197,9 @@ fn main() -> u8 {
       or (any site.crossdate(_, _, _, _) returned answer {
         (result == 0) == answer.is_dated and io.printed() == system.raw_name_bytes(answer.text)
       })
+      or (result == 0
+        and io.with_stdout returned _
+        and any cli.read<Options>(_, _, _, _, _) failed stop { stop.reason == :help })
   }
 
   // Any other code means that something failed.
@@ -217,7 +231,11 @@ fn main() -> u8 {
     }
   }
 
-  options = cli.read<Options>("crossdate") catch e {
+  options = cli.read<Options>("crossdate", prints_help: false) catch e {
+    if e.reason == :help {
+      return print(e.help.map(line => "{line.unquoted()}\n").join(""), exit_help)
+    }
+
     // cli would ask for "at least 2", but more than two are only allowed with --site.
     too_few = cli.invalid("crossdate", "too few arguments for SAMPLE MASTER: expected 2")
     return cli.report(if e.reason == :too_few { too_few } else { e })
@@ -229,9 +247,5 @@ fn main() -> u8 {
 
   // A site's headings have the names of its files, which needn't be UTF-8.
   output = if options.site { system.raw_name_bytes(answer.text) } else { answer.text.into_bytes() }
-  io.with_stdout(add => add(output)) catch e {
-    return io.report(exit_lost_output, "crossdate: the output is incomplete: {e}")
-  }
-
-  if answer.is_dated { exit_dated } else { exit_undated }
+  print(output, if answer.is_dated { exit_dated } else { exit_undated })
 }
