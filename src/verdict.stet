@@ -173,7 +173,11 @@ pub fn is_near_tie(best: Candidate, other: Candidate) -> Bool {
 
 fn is_too_close(best: Candidate, other: Candidate) -> Bool { best.score - other.score < min_lead }
 
-fn is_variation(a: Candidate, b: Candidate) -> Bool { is_same_place(a.placement, b.placement) }
+fn is_variation(a: Candidate, b: Candidate) -> Bool {
+  claim result == a.placement.is_at_place_of(b.placement)
+
+  is_same_place(a.placement, b.placement)
+}
 
 // Whether two placements start so near each other that their edits could bring them into step. They
 // may then owe their scores to the same marks, which doesn't make them rivals.
