@@ -2,8 +2,8 @@
 
 ## Open questions about the spec
 - Should a conflict name the missing or doubled rings that the new master's date supposes? SPEC.md
-  has every supposed ring shown, but the line was asked for with just the years, and no ring is given
-  them. So it names none, and a run on the sample alone shows them.
+  has every supposed ring shown, but the line was asked for with just the years, and no ring is
+  given them. So it names none, and a run on the sample alone shows them.
 
 ## Rules that must always hold
 1. An empty column counts as a ring, even at the start or the end of a row.
@@ -61,8 +61,8 @@
   Copies are looked for after that, whatever their labels and wrapping, and only the first pair is
   named. It's the pieces that are compared, and they're named with their ranges. Then come the first
   two samples that share a ring, and then the first that's cut from the master.
-- For rules 9 and 15, pieces are of one sample if their whole files have the same heights ring for ring,
-  whatever the files are called. The program doesn't guess that other files are the same wood.
+- For rules 9 and 15, pieces are of one sample if their whole files have the same heights ring for
+  ring, whatever the files are called. The program doesn't guess that other files are the same wood.
 - A range's numbers are digits, with or without a `-`. One that's too large for any strip is still
   a range, and is refused. Only the last range in an argument is one, so `a:1..2:5..9` is a piece of
   the file `a:1..2`.

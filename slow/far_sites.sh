@@ -1,6 +1,6 @@
 #!/bin/sh
 # Counts the wrong dates, and the conflicts, in ten simulated sites that reach far beyond their
-# master. README.md quotes the counts. Run it in an empty folder, with the built program as $PROGRAM.
+# master. README.md quotes the counts. Run it in an empty folder, with the program as $PROGRAM.
 set -eu
 
 # Writes a master of the years 0 to 1999, and 100 cores of 200 rings, each named for its true first
@@ -14,13 +14,14 @@ grow_site() {
       }
       return total - 6
     }
-    function plot(file, size, tallest,    level, at, line) {
+    function plot(file, size, tallest,    level, limit, at, line) {
       line = "0 "
       for (at = 0; at < size; at++) line = line "-"
       print line > file
       for (level = 0; level < tallest; level++) {
         line = "  "
-        for (at = 0; at < size; at++) line = line (-width[at] > 0.7 + 1.5 * level / tallest ? "|" : " ")
+        limit = 0.7 + 1.5 * level / tallest
+        for (at = 0; at < size; at++) line = line (-width[at] > limit ? "|" : " ")
         print line > file
       }
       close(file)
