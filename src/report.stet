@@ -78,6 +78,20 @@ spec fn warns_of_loose_rings(text: Str, pair: Pair, date: Placement) -> Bool {
   }
 }
 
+// Whether the line after the date is for the best close reading of its years, if there's any.
+spec fn tells_of_close_readings(text: Str, pair: Pair, date: Candidate, max_edits: Int) -> Bool {
+  every other: Placement {
+    if verdict.is_close_reading(other, date.placement, pair, max_edits) {
+      any reading_line(named) returned line {
+        named.is_accurate(pair)
+          and verdict.is_close_reading(named.placement, date.placement, pair, max_edits)
+          and named.stands_for(other, pair)
+          and text.starts_with("{date_line(date)}{line}")
+      }
+    }
+  }
+}
+
 pub fn crossdate(sample: Strip, master: Strip, settings: Settings) -> Report {
   spec strips = Pair(sample, master)
   spec found = verdict.candidates(strips, settings.max_edits)
@@ -107,17 +121,8 @@ pub fn crossdate(sample: Strip, master: Strip, settings: Settings) -> Report {
   claim if result.is_dated { warns_of_loose_rings(result.text, strips, best.placement) }
 
   // It says so at once if the rings between its first and last years could well be read otherwise.
-  claim every other: Placement {
-    if result.is_dated
-        and verdict.is_close_reading(other, best.placement, strips, settings.max_edits) {
-      result.text.starts_with("{date_line(best)}Another reading of these years scores ")
-    }
-  }
-
-  // The reading that it names is the best of them.
-  claim if result.is_dated
-      and verdict.another_reading(strips, best, settings.max_edits) is some(other) {
-    result.text.starts_with("{date_line(best)}{reading_line(other)}")
+  claim if result.is_dated {
+    tells_of_close_readings(result.text, strips, best, settings.max_edits)
   }
 
   // The best candidate is always drawn, and so is a rival if there's a near tie.
@@ -220,6 +225,7 @@ fn dated(pair: Pair, best: Candidate, sample: Strip, max_edits: search.EditLimit
   proved require best.is_accurate(pair)
 
   claim result.starts_with(date_line(best))
+  claim tells_of_close_readings(result, pair, best, max_edits)
   claim warns_of_loose_rings(result, pair, best.placement)
 
   var text = date_line(best)
