@@ -61,7 +61,7 @@ pub spec fn Placement.is_orderly(self, ring_count: Int) -> Bool {
   ring_count > 0 and lie_between(@edits, @first_year, @end(ring_count))
 }
 
-// The same place on the master, as NOTES.md defines it.
+// The same place on the master, as README.md defines it.
 pub spec fn Placement.is_at_place_of(self, other: Placement) -> Bool {
   edits = @edits.size + other.edits.size
   other.first_year - edits <= @first_year <= other.first_year + edits

@@ -28,7 +28,7 @@ pub spec fn Candidate.stands_for(self, placement: Placement, pair: Pair) -> Bool
     and (@score > pair.fit(placement) or @placement.edits.size <= placement.edits.size)
 }
 
-// The order in NOTES.md: the higher score, fewer edits, the longer overlap, and the earlier dates.
+// The order in README.md: the higher score, fewer edits, the longer overlap, and the earlier dates.
 pub spec fn Candidate.outranks(self, other: Candidate) -> Bool {
   if @score != other.score { return @score > other.score }
   edits = @placement.edits.size

@@ -113,7 +113,7 @@ fn Candidate.reading(self) -> Reading {
   }
 }
 
-// NOTES.md's order. Readings that differ only in the years of their edits have the same standing.
+// README.md's order. Readings that differ only in the years of their edits have the same standing.
 fn Reading.standing(self) -> List<Int> {
   [-@score, @edits.size, -@overlap, @first_year, @last_year]
 }
