@@ -6,17 +6,35 @@ const master: [u8] = embed "../examples/master.txt"
 const beam: [u8] = embed "../examples/beam.txt"
 const splinter: [u8] = embed "../examples/splinter.txt"
 
-fn with_examples(scene: fn()) {
-  files = [("master", master), ("beam", beam), ("splinter", splinter)]
+pub const beam_example = [("master", master), ("beam", beam), ("splinter", splinter)]
+pub const site_example = embed "../examples/site/"
+pub const broken_example = embed "../examples/broken/"
+pub const conflict_example = embed "../examples/conflict/"
+
+// Runs `scene` on a machine whose working folder has just these files.
+pub fn with_files(files: [(Str, [u8])], scene: fn()) {
   scenarios.run(main, autostart: false, files: files, scene)
 }
 
-fn refusal(message: Str) -> CommandResult {
+pub fn text_of(file: Str) -> Text { read_file(file) else panic("no such file") }
+
+pub fn printed(exit_code: u8, lines: Str) -> CommandResult {
+  CommandResult { exit_code, stdout: "{lines}\n" }
+}
+
+pub fn refusal(message: Str) -> CommandResult {
   CommandResult { exit_code: 2, stderr: "crossdate: {message}\n" }
 }
 
+// Dates sample.txt on master.txt, and expects this exit code, and this report above the drawings.
+pub fn expect_summary(exit_code: Int, expected: Str) {
+  run = run_command("sample.txt master.txt --top 1")
+  expect run.exit_code == exit_code and run.stderr == ""
+  expect run.stdout.cut_text("\n\nThe sample is above").0 == expected
+}
+
 test "the beam is dated, with its missing ring" with scenarios {
-  with_examples(() => {
+  with_files(beam_example, () => {
     run = run_command("beam master")
     expect run.exit_code == 0 and run.stderr == ""
     expect run.stdout.lines()[..8] == [
@@ -35,14 +53,14 @@ test "the beam is dated, with its missing ring" with scenarios {
 }
 
 test "the beam can't be dated without supposing a missing ring" with scenarios {
-  with_examples(() => {
+  with_files(beam_example, () => {
     run = run_command("beam master --edits 0")
     expect run.exit_code == 1 and run.stdout.starts_with("Undated.\n")
   })
 }
 
 test "the splinter is too short, unless the user says otherwise" with scenarios {
-  with_examples(() => {
+  with_files(beam_example, () => {
     run = run_command("splinter master")
     expect run.exit_code == 1
     expect run.stdout.starts_with(
@@ -54,7 +72,7 @@ test "the splinter is too short, unless the user says otherwise" with scenarios 
 }
 
 test "a near tie exits with 1, and lists both places" with scenarios {
-  with_examples(() => {
+  with_files(beam_example, () => {
     marks = "  |  ||    | |      |   |||  |     | | |\n"
     row = "{"-".repeat(40)}\n{marks}"
     write_file("twice", "1700 -\n\n{row}\n{row}")
@@ -72,7 +90,7 @@ test "a near tie exits with 1, and lists both places" with scenarios {
 }
 
 test "the defaults are those in README.md" with scenarios {
-  with_examples(() => {
+  with_files(beam_example, () => {
     help = run_command("--help")
     expect help.exit_code == 0
     for (option, value) in [("--edits", 2), ("--min-overlap", 30), ("--top", 3), ("--width", 60)] {
@@ -83,7 +101,7 @@ test "the defaults are those in README.md" with scenarios {
 }
 
 test "bad input is refused, and nothing is printed" with scenarios {
-  with_examples(() => {
+  with_files(beam_example, () => {
     expect run_command("lost master") == refusal("lost: no such file or folder")
     expect run_command("- -") == refusal("only one of the strips can come from standard input")
     expect run_command("- master", input: "|\n -")
@@ -96,18 +114,8 @@ test "bad input is refused, and nothing is printed" with scenarios {
 }
 
 test "a comment needn't be UTF-8" with scenarios {
-  with_examples(() => {
+  with_files(beam_example, () => {
     expect run_command("- master", input: concat(["# G", [0xf6], "ttingen\n", beam])).exit_code == 0
-  })
-}
-
-// Expects the exit code, the verdict and the ranking for two typed strips.
-fn expect_answer(rings: Str, years: Str, exit_code: Int, expected: Str) {
-  files = [("sample", rings.bytes), ("master", years.bytes)]
-  scenarios.run(main, autostart: false, files: files, () => {
-    run = run_command("sample master --top 1")
-    expect run.exit_code == exit_code and run.stderr == ""
-    expect run.stdout.cut_text("\n\nThe sample is above").0 == expected
   })
 }
 
@@ -148,7 +156,10 @@ test "a core that lost six rings at a break is undated" with scenarios {
     Rank  First  Last  Score  Overlap  Supposing
        1   1713  1792    386       80  -
     """
-  expect_answer(rings, years, 1, expected)
+  with_files(
+    [("sample.txt", rings.bytes), ("master.txt", years.bytes)],
+    () => expect_summary(1, expected),
+  )
 }
 
 test "the older piece may gain just 100 points, across all of 10 years" with scenarios {
@@ -183,7 +194,10 @@ test "the older piece may gain just 100 points, across all of 10 years" with sce
     Rank  First  Last  Score  Overlap  Supposing
        1   1740  1819    171       80  -
     """
-  expect_answer(rings, years, 1, expected)
+  with_files(
+    [("sample.txt", rings.bytes), ("master.txt", years.bytes)],
+    () => expect_summary(1, expected),
+  )
 }
 
 test "a possible break comes after the other reasons" with scenarios {
@@ -226,7 +240,10 @@ test "a possible break comes after the other reasons" with scenarios {
        1   1711  1782    184       72  -
        2   1711  1781    178       70  1773 doubled
     """
-  expect_answer(rings, years, 1, expected)
+  with_files(
+    [("sample.txt", rings.bytes), ("master.txt", years.bytes)],
+    () => expect_summary(1, expected),
+  )
 }
 
 test "a tree that lacks a ring near its end is dated with a warning" with scenarios {
@@ -260,7 +277,10 @@ test "a tree that lacks a ring near its end is dated with a warning" with scenar
     Rank  First  Last  Score  Overlap  Supposing
        1   1740  1798    330       59  -
     """
-  expect_answer(rings, years, 0, expected)
+  with_files(
+    [("sample.txt", rings.bytes), ("master.txt", years.bytes)],
+    () => expect_summary(0, expected),
+  )
 }
 
 test "a date whose ends are both pinned down has no warning" with scenarios {
@@ -292,7 +312,10 @@ test "a date whose ends are both pinned down has no warning" with scenarios {
     Rank  First  Last  Score  Overlap  Supposing
        1   1762  1806    300       45  -
     """
-  expect_answer(rings, years, 0, expected)
+  with_files(
+    [("sample.txt", rings.bytes), ("master.txt", years.bytes)],
+    () => expect_summary(0, expected),
+  )
 }
 
 test "warnings come last, and use the sample's own ring numbers" with scenarios {
@@ -330,7 +353,10 @@ test "warnings come last, and use the sample's own ring numbers" with scenarios 
     Rank  First  Last  Score  Overlap  Supposing
        1   1780  1836    210       49  1798 doubled
     """
-  expect_answer(rings, years, 0, expected)
+  with_files(
+    [("sample.txt", rings.bytes), ("master.txt", years.bytes)],
+    () => expect_summary(0, expected),
+  )
 }
 
 test "a piece that would gain 99 points is no break, but may be loose" with scenarios {
@@ -370,17 +396,10 @@ test "a piece that would gain 99 points is no break, but may be loose" with scen
     Rank  First  Last  Score  Overlap  Supposing
        1   1705  1784    380       80  -
     """
-  expect_answer(rings, years, 0, expected)
-}
-
-const site_files = embed "../examples/site/"
-
-fn with_site(scene: fn()) {
-  scenarios.run(main, autostart: false, files: site_files, scene)
-}
-
-fn printed(exit_code: u8, lines: Str) -> CommandResult {
-  CommandResult { exit_code, stdout: "{lines}\n" }
+  with_files(
+    [("sample.txt", rings.bytes), ("master.txt", years.bytes)],
+    () => expect_summary(0, expected),
+  )
 }
 
 test "a site's new master dates a sample in round 2" with scenarios {
@@ -430,14 +449,14 @@ test "a site's new master dates a sample in round 2" with scenarios {
                    |                                   |
                    |
     """
-  with_site(() => {
+  with_files(site_example, () => {
     expect run_command("--site north.txt south.txt sill.txt master.txt --top 1")
       == printed(0, expected)
   })
 }
 
 test "without --site, there's exactly one sample" with scenarios {
-  with_examples(() => {
+  with_files(beam_example, () => {
     expect run_command("beam splinter master")
       == refusal("too many arguments for SAMPLE MASTER: expected 2 (see --help)")
     expect run_command(each("", "beam", "--site master"))
@@ -446,8 +465,8 @@ test "without --site, there's exactly one sample" with scenarios {
 }
 
 test "bad input in any of a site's files is refused, and nothing is printed" with scenarios {
-  with_site(() => {
-    south = read_file("south.txt") else panic("no example")
+  with_files(site_example, () => {
+    south = text_of("south.txt")
     write_file("south.txt", south.replace("+ 60", "+ 59"))
     expect run_command("--site north.txt south.txt master.txt")
       == refusal("south.txt: line 8: the label says 59, but counting the columns gives 60")
@@ -528,7 +547,7 @@ test "an undated sample is reported from the last round" with scenarios {
                    |                                   |
                    |
     """
-  with_site(() => {
+  with_files(site_example, () => {
     expect run_command("--site sill.txt stray.txt south.txt north.txt master.txt")
       == printed(1, expected)
   })
@@ -574,7 +593,7 @@ test "one dated sample adds no year to a site's master" with scenarios {
                   |      | |       |          |
                                    |
     """
-  with_site(() => {
+  with_files(site_example, () => {
     expect run_command("--site north.txt sill.txt master.txt --top 1 --width 40")
       == printed(1, expected)
   })
@@ -615,7 +634,7 @@ test "a site's master is rescaled even if nothing is dated" with scenarios {
                |          |
                |
     """
-  with_site(() => {
+  with_files(site_example, () => {
     write_file("splinter.txt", chip)
     expect run_command("--site splinter.txt master.txt --top 1") == printed(1, expected)
   })
@@ -701,7 +720,7 @@ test "a site may have a sample on standard input, and years before 1" with scena
             |                  |||              |      |
                                                        |
     """
-  with_site(() => {
+  with_files(site_example, () => {
     write_file("post.txt", post)
     write_file("master.txt", years)
     expect run_command("--site - post.txt master.txt --top 1 --width 50 --edits 1", input: piped)
@@ -746,7 +765,7 @@ test "a site's output is a master for a later run" with scenarios {
                                                       |
                                                       |
     """
-  with_site(() => {
+  with_files(site_example, () => {
     write_file("peg.txt", peg)
     write_file(
       "site.txt",
@@ -777,7 +796,7 @@ test "a copy is refused however it's wrapped and labeled, and both files are nam
          ||  | |
     101 --------- 109
     """
-  with_site(() => {
+  with_files(site_example, () => {
     write_file("again.txt", again)
     reason = "have the same heights ring for ring, and a copy is no second witness"
     expect run_command("--site north.txt south.txt again.txt master.txt")
@@ -789,14 +808,6 @@ test "a copy is refused however it's wrapped and labeled, and both files are nam
     expect run_command("north.txt again.txt").exit_code == 0
   })
 }
-
-const broken_files = embed "../examples/broken/"
-
-fn with_broken_core(scene: fn()) {
-  scenarios.run(main, autostart: false, files: broken_files, scene)
-}
-
-fn example(name: Str) -> Text { read_file(name) else panic("no example") }
 
 test "the older piece of a broken core is dated by itself" with scenarios {
   expected = """
@@ -835,7 +846,7 @@ test "the older piece of a broken core is dated by itself" with scenarios {
             | |
             | |
     """
-  with_broken_core(() => {
+  with_files(broken_example, () => {
     expect run_command("core.txt:1..80 master.txt --top 1") == printed(0, expected)
   })
 }
@@ -865,7 +876,7 @@ test "the newer piece keeps its ring numbers" with scenarios {
            |        |      |  |            |          |
            |        |      |  |
     """
-  with_broken_core(() => {
+  with_files(broken_example, () => {
     expect run_command("core.txt:81..134 master.txt --top 1") == printed(0, expected)
   })
 }
@@ -905,7 +916,7 @@ test "a break is looked for within the piece" with scenarios {
           |      |  |            |          |
           |      |  |
     """
-  with_broken_core(() => {
+  with_files(broken_example, () => {
     expect run_command("core.txt:31..134 master.txt --top 1") == printed(1, expected)
   })
 }
@@ -960,16 +971,16 @@ test "a range is in the sample's own numbering" with scenarios {
            |      |  |            |
            |      |  |
     """
-  with_broken_core(() => {
+  with_files(broken_example, () => {
     write_file("beam.txt", rings)
-    years = example("master.txt")
+    years = text_of("master.txt")
     expect run_command("beam.txt:211..280 - --top 1 --width 40", input: years)
       == printed(0, expected)
   })
 }
 
 test "a bad range is refused, with the file's first and last rings" with scenarios {
-  with_broken_core(() => {
+  with_files(broken_example, () => {
     rings = "(the first ring is 1, and the last is 134)"
     for argument in ["core.txt:81..135", "core.txt:0..80", "core.txt:1..99999999999999999999"] {
       expect run_command("{argument} master.txt")
@@ -1035,17 +1046,17 @@ test "both pieces of a broken core help a site" with scenarios {
                |    |
                |
     """
-  with_broken_core(() => {
+  with_files(broken_example, () => {
     expect run_command("--site core.txt:81..134 east.txt core.txt:1..80 master.txt --top 1")
       == printed(0, expected)
   })
 }
 
 test "pieces of one core that get the same years add none, under any of its names" with scenarios {
-  with_broken_core(() => {
-    heights = strip.read(example("core.txt"), :sample).heights
+  with_files(broken_example, () => {
+    heights = strip.read(text_of("core.txt"), :sample).heights
     write_file("core.txt", type_strip(heights[..80] + heights[..79], 1, :up, 60))
-    write_file("copy.txt", example("core.txt"))
+    write_file("copy.txt", text_of("core.txt"))
     other = each("core.txt", "./core.txt", "copy.txt")
     run = run_command("--site core.txt:1..80 {other}:81..159 master.txt")
     expect run.exit_code == 0
@@ -1056,7 +1067,7 @@ test "pieces of one core that get the same years add none, under any of its name
 }
 
 test "a piece that's named twice is a copy" with scenarios {
-  with_broken_core(() => {
+  with_files(broken_example, () => {
     reason = "have the same heights ring for ring, and a copy is no second witness"
     expect run_command("--site core.txt:1..80 core.txt:1..80 master.txt")
       == refusal("core.txt:1..80 and core.txt:1..80 {reason}")
@@ -1066,12 +1077,12 @@ test "a piece that's named twice is a copy" with scenarios {
 }
 
 test "a file's name may have colons, and MASTER is always a file's name" with scenarios {
-  with_broken_core(() => {
+  with_files(broken_example, () => {
     east = run_command("east.txt master.txt --top 1")
     expect east.exit_code == 0 and east.stdout.starts_with("Dated: 1680 to 1749.\n")
-    write_file("east:12", example("east.txt"))
-    write_file("east:1..2", example("east.txt"))
-    write_file("master:1700..1710", example("master.txt"))
+    write_file("east:12", text_of("east.txt"))
+    write_file("east:1..2", text_of("east.txt"))
+    write_file("master:1700..1710", text_of("master.txt"))
     expect run_command("east:12 master.txt --top 1") == east
     expect run_command("east:1..2:1..70 master.txt --top 1") == east
     expect run_command("east.txt master:1700..1710 --top 1") == east
@@ -1082,8 +1093,8 @@ test "a file's name may have colons, and MASTER is always a file's name" with sc
 }
 
 test "standard input takes no range" with scenarios {
-  with_broken_core(() => {
-    core = example("core.txt")
+  with_files(broken_example, () => {
+    core = text_of("core.txt")
     argument = each("-:1..80", ":1..80")
     expect run_command("-- {argument} master.txt", input: core)
       == refusal("{argument}: only a named file can have a range")
@@ -1093,15 +1104,15 @@ test "standard input takes no range" with scenarios {
 }
 
 test "a mistake outside the range is still refused" with scenarios {
-  with_broken_core(() => {
-    write_file("core.txt", example("core.txt").replace("- 134", "- 135"))
+  with_files(broken_example, () => {
+    write_file("core.txt", text_of("core.txt").replace("- 134", "- 135"))
     expect run_command("core.txt:1..80 master.txt")
       == refusal("core.txt: line 17: the label says 135, but counting the columns gives 134")
   })
 }
 
 test "the help mentions ranges" with scenarios {
-  with_broken_core(() => {
+  with_files(broken_example, () => {
     expect run_command("--help").stdout.contains("a range of its ring numbers")
   })
 }
@@ -1116,8 +1127,8 @@ test "a piece gives just what its rings would, typed alone with their numbers" (
   width: RowWidth,
 ) with scenarios {
   set_time_limit(120s)
-  with_broken_core(() => {
-    heights = strip.read(example("core.txt"), :sample).heights
+  with_files(broken_example, () => {
+    heights = strip.read(text_of("core.txt"), :sample).heights
     (from, to) = (min(one, other), max(one, other))
     write_file("whole", type_strip(heights, label, :up, width))
     write_file("piece", type_strip(heights[from..to + 1], label + from, :up, 60))
@@ -1126,8 +1137,6 @@ test "a piece gives just what its rings would, typed alone with their numbers" (
     expect run_command("whole:{label + from}..{label + to} master.txt") == alone
   })
 }
-
-const conflict_files = embed "../examples/conflict/"
 
 test "a date that the site's own master contradicts is pointed out, and exits with 1"
     with scenarios {
@@ -1189,7 +1198,7 @@ test "a date that the site's own master contradicts is pointed out, and exits wi
           |     |
           |
     """
-  scenarios.run(main, autostart: false, files: conflict_files, () => {
+  with_files(conflict_example, () => {
     run = run_command("--site north.txt south.txt post.txt master.txt --top 1")
     expect run == printed(1, expected)
     expect run_command("post.txt -", input: run.stdout).stdout.starts_with("Dated: 1615 to 1684.\n")
@@ -1201,7 +1210,7 @@ fn shared_ring(first: Str, second: Str) -> CommandResult {
 }
 
 test "a piece can't be dated by its own marks in another" with scenarios {
-  with_broken_core(() => {
+  with_files(broken_example, () => {
     expect run_command("core.txt:1..110 master.txt").exit_code == 1
     expect run_command("--site core.txt:1..80 core.txt:1..110 master.txt")
       == shared_ring("core.txt:1..80", "core.txt:1..110")
@@ -1209,8 +1218,8 @@ test "a piece can't be dated by its own marks in another" with scenarios {
 }
 
 test "a shared ring is found by its place in the file, whatever the labels" with scenarios {
-  with_broken_core(() => {
-    heights = strip.read(example("core.txt"), :sample).heights
+  with_files(broken_example, () => {
+    heights = strip.read(text_of("core.txt"), :sample).heights
     write_file("again.txt", type_strip(heights, 201, :up, 50))
     expect run_command("--site core.txt:1..80 again.txt:280..334 master.txt")
       == shared_ring("core.txt:1..80", "again.txt:280..334")
@@ -1219,14 +1228,14 @@ test "a shared ring is found by its place in the file, whatever the labels" with
 }
 
 test "a sample with no range has all its rings" with scenarios {
-  with_broken_core(() => {
-    expect run_command("--site core.txt:134..134 east.txt - master.txt", input: example("core.txt"))
+  with_files(broken_example, () => {
+    expect run_command("--site core.txt:134..134 east.txt - master.txt", input: text_of("core.txt"))
       == shared_ring("core.txt:134..134", "standard input")
   })
 }
 
 test "a piece of the master is refused in a site, but may be dated alone" with scenarios {
-  with_broken_core(() => {
+  with_files(broken_example, () => {
     reason =
       "is cut from a strip with the same heights as master.txt, so its rings would count twice"
     expect run_command("--site master.txt:1700..1818 master.txt")
@@ -1243,16 +1252,16 @@ fn sample_as_master(name: Str, line: Int) -> CommandResult {
 }
 
 test "a forgotten master is noticed" with scenarios {
-  with_site(() => {
+  with_files(site_example, () => {
     expect run_command(each("--site north.txt south.txt", "north.txt south.txt"))
       == sample_as_master("south.txt", 8)
-    expect run_command("north.txt -", input: example("south.txt"))
+    expect run_command("north.txt -", input: text_of("south.txt"))
       == sample_as_master("standard input", 8)
   })
 }
 
 test "swapped files are noticed" with scenarios {
-  with_examples(() => {
+  with_files(beam_example, () => {
     expect run_command("master beam") == sample_as_master("beam", 6)
   })
 }
@@ -1314,7 +1323,7 @@ test "a master whose strokes hang may start in the year 1" with scenarios {
             |    |
                  |
     """
-  with_site(() => {
+  with_files(site_example, () => {
     expect run_command("north.txt - --top 1", input: years) == printed(0, expected)
     site = run_command("--site north.txt -", input: years)
     expect site.stdout.contains("Years added: 0.\n 1 ---")
@@ -1382,12 +1391,11 @@ test "a close reading with the date's own years is shown, in a site too" with sc
          |                 |
                            |
     """
-  files = [("sample", rings.bytes), ("master", years.bytes)]
-  scenarios.run(main, autostart: false, files: files, () => {
-    expect run_command("sample master --top 1") == printed(0, expected)
-    expect not run_command("sample master --edits 1").stdout.contains("Another reading")
+  with_files([("sample.txt", rings.bytes), ("master.txt", years.bytes)], () => {
+    expect run_command("sample.txt master.txt --top 1") == printed(0, expected)
+    expect not run_command("sample.txt master.txt --edits 1").stdout.contains("Another reading")
 
-    site = run_command("--site sample master")
+    site = run_command("--site sample.txt master.txt")
     expect site.exit_code == 0
     expect site.stdout.lines()[1..4].join("\n") == "# {expected.lines()[..3].join("\n# ")}"
   })
@@ -1458,8 +1466,7 @@ test "so is one that supposes nothing" with scenarios {
                          |
                          |
     """
-  files = [("sample", rings.bytes), ("master", years.bytes)]
-  scenarios.run(main, autostart: false, files: files, () => {
-    expect run_command("sample master --top 1") == printed(0, expected)
+  with_files([("sample.txt", rings.bytes), ("master.txt", years.bytes)], () => {
+    expect run_command("sample.txt master.txt --top 1") == printed(0, expected)
   })
 }
