@@ -119,133 +119,6 @@ test "a comment needn't be UTF-8" with scenarios {
   })
 }
 
-test "a core that lost six rings at a break is undated" with scenarios {
-  rings = """
-        |                |      | |        |       |             |
-        |        |       |      | |     |  | |     ||         |  |
-        |  |     |       |  |   | ||    || | | |   ||      | ||  |
-    1 ---------+---------+---------+---------+---------+---------+ 60
-
-                          |
-                          |
-           |     |     |  |
-    61 ---------+---------+ 80
-    """
-  years = """
-    1700 +---------+---------+---------+---------+---------+--------- 1759
-              | |||  |  |  |   | | |     |    | | ||    || | | |   ||
-              |         |        | |     |    | | ||    || | | |   |
-                        |        |       |      | ||    |  | |     |
-                        |                |      |          | |     |
-
-    1760 +---------+---------+---------+---------+---------+--------- 1819
-          |          | ||  |    |              |
-          |          |  |  |    |              |
-                           |    |
-                           |
-
-    1820 +--------- 1829
-         ||     | |
-         ||     |
-                |
-    """
-  expected = """
-    Undated.
-    Possible break: rings 49 to 80 would gain 188 points 6 years later. Date the pieces separately.
-
-    Rank  First  Last  Score  Overlap  Supposing
-       1   1713  1792    386       80  -
-    """
-  with_files(
-    [("sample.txt", rings.bytes), ("master.txt", years.bytes)],
-    () => expect_summary(1, expected),
-  )
-}
-
-test "the older piece may gain just 100 points, across all of 10 years" with scenarios {
-  rings = """
-                                               |          |   |
-                                       | |     |        | |   |
-             |  |                 ||   | |     |       ||||   |
-    1 ---------+---------+---------+---------+---------+---------+ 60
-
-               |
-    61 ---------+---------+ 80
-    """
-  years = """
-    1700 +---------+---------+---------+---------+---------+--------- 1759
-              ||   | | | ||   | | ||          |  |                  |
-              ||     | |  |   | |                |
-              ||                |                |
-                                |
-
-    1760 +---------+---------+---------+---------+---------+--------- 1819
-          ||| |  ||   | |     |      |  ||  ||           |    |
-           || |  |    | |     |         ||  ||
-                        |     |          |   |
-                        |     |
-
-    1820 +--------- 1829
-    """
-  expected = """
-    Undated.
-    Possible break: rings 1 to 26 would gain 100 points 10 years earlier. Date the pieces separately.
-
-    Rank  First  Last  Score  Overlap  Supposing
-       1   1740  1819    171       80  -
-    """
-  with_files(
-    [("sample.txt", rings.bytes), ("master.txt", years.bytes)],
-    () => expect_summary(1, expected),
-  )
-}
-
-test "a possible break comes after the other reasons" with scenarios {
-  rings = """
-                                            |         |
-            ||          | || |         |  | |         |
-           |||  | |    ||||| |        || || | | |     |
-    1 ---------+---------+---------+---------+---------+---------+ 60
-
-         ||
-       | ||
-       | ||       |
-    61 ---------+-- 72
-    """
-  years = """
-    1700 +---------+---------+---------+---------+---------+--------- 1759
-           |          |  |||    |   | | || |         | | |||| |   | |
-                         |||    |     | || |             || | |   |
-                          ||          | |  |             |  | |   |
-                                      | |  |             |  | |   |
-
-    1760 +---------+---------+---------+---------+---------+--------- 1819
-            |   |           | ||           |   | |||   |       |
-            |   |             ||               |   |   |       |
-                |             ||
-                |             ||
-
-    1820 +--------- 1829
-         || | |  ||
-              |  ||
-              |   |
-                  |
-    """
-  expected = """
-    Undated.
-    Near tie: the best two candidates score 184 and 178.
-    Possible break: rings 38 to 72 would gain 268 points 8 years later. Date the pieces separately.
-
-    Rank  First  Last  Score  Overlap  Supposing
-       1   1711  1782    184       72  -
-       2   1711  1781    178       70  1773 doubled
-    """
-  with_files(
-    [("sample.txt", rings.bytes), ("master.txt", years.bytes)],
-    () => expect_summary(1, expected),
-  )
-}
-
 test "a tree that lacks a ring near its end is dated with a warning" with scenarios {
   rings = """
                                    |            |
@@ -352,49 +225,6 @@ test "warnings come last, and use the sample's own ring numbers" with scenarios 
 
     Rank  First  Last  Score  Overlap  Supposing
        1   1780  1836    210       49  1798 doubled
-    """
-  with_files(
-    [("sample.txt", rings.bytes), ("master.txt", years.bytes)],
-    () => expect_summary(0, expected),
-  )
-}
-
-test "a piece that would gain 99 points is no break, but may be loose" with scenarios {
-  rings = """
-                ||         |     |    |          |       |
-                ||         |     |    |    |    ||       |       |
-      |      |  ||    | |  |     |    |    | |  ||||     |       |
-    1 ---------+---------+---------+---------+---------+---------+ 60
-
-                | |
-        |       | |
-    61 ---------+---------+ 80
-    """
-  years = """
-    1700 +---------+---------+---------+---------+---------+--------- 1759
-         |    |     ||  ||      |  |     |    |    | |   |||     |
-         |    |         ||      |  |     |    |    | |   |       |
-         |    |         ||         |     |    |    |     |
-                        ||         |     |    |          |
-
-    1760 +---------+---------+---------+---------+---------+--------- 1819
-           | |        |    | |          | |     | |    |    || | |  |
-           |               | |            |     |           |  | |
-                                          |     |                |
-                                          |     |                |
-
-    1820 +--------- 1829
-              ||
-              ||
-               |
-               |
-    """
-  expected = """
-    Dated: 1705 to 1784.
-    The marks don't pin down rings 53 to 80, so the last year could be off.
-
-    Rank  First  Last  Score  Overlap  Supposing
-       1   1705  1784    380       80  -
     """
   with_files(
     [("sample.txt", rings.bytes), ("master.txt", years.bytes)],

@@ -1,0 +1,9 @@
+                                        |         |
+        ||          | || |         |  | |         |
+       |||  | |    ||||| |        || || | | |     |
+1 ---------+---------+---------+---------+---------+---------+ 60
+
+     ||
+   | ||
+   | ||       |
+61 ---------+-- 72

@@ -1,0 +1,8 @@
+            ||         |     |    |          |       |
+            ||         |     |    |    |    ||       |       |
+  |      |  ||    | |  |     |    |    | |  ||||     |       |
+1 ---------+---------+---------+---------+---------+---------+ 60
+
+            | |
+    |       | |
+61 ---------+---------+ 80
