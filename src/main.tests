@@ -119,119 +119,6 @@ test "a comment needn't be UTF-8" with scenarios {
   })
 }
 
-test "a tree that lacks a ring near its end is dated with a warning" with scenarios {
-  rings = """
-                                   |            |
-          |   |                    |  |         |        |
-      |   |   |  |           ||    |  |         ||  ||  ||  |
-    1 ---------+---------+---------+---------+---------+--------- 59
-    """
-  years = """
-    1700 +---------+---------+---------+---------+---------+--------- 1759
-         ||| |               |  |   | | | |   |      |   |  |
-          || |               |            |   |      |      |
-          |  |                            |   |
-             |                            |
-
-    1760 +---------+---------+---------+---------+---------+--------- 1819
-            |     |  |         ||  ||  ||  ||               |||  |
-            |     |  |         ||   |  ||  ||               | |
-                  |  |         |        |  |                |
-                                        |  |                |
-
-    1820 +--------- 1829
-               |
-    """
-  expected = """
-    Dated: 1740 to 1798.
-    The marks don't pin down rings 1 to 4, so the first year could be off.
-    The marks don't pin down rings 53 to 59, so the last year could be off.
-
-    Rank  First  Last  Score  Overlap  Supposing
-       1   1740  1798    330       59  -
-    """
-  with_files(
-    [("sample.txt", rings.bytes), ("master.txt", years.bytes)],
-    () => expect_summary(0, expected),
-  )
-}
-
-test "a date whose ends are both pinned down has no warning" with scenarios {
-  rings = """
-                          |              ||
-      |             |     |     |   |    |||
-      |       |     |     |     |   |    |||  |   |
-    1 ---------+---------+---------+---------+----- 45
-    """
-  years = """
-    1700 +---------+---------+---------+---------+---------+--------- 1759
-                |    ||||   |   |     |              | |   |   |  |
-                     || |             |              | |          |
-                     |  |
-                     |  |
-
-    1760 +---------+---------+---------+---------+---------+--------- 1819
-           |       |     |     |    ||   |  | |||      |
-           |             |     |     |   |    |||
-           |             |     |         |    |||
-           |                                   |
-
-    1820 +--------- 1829
-         |  |
-    """
-  expected = """
-    Dated: 1762 to 1806.
-
-    Rank  First  Last  Score  Overlap  Supposing
-       1   1762  1806    300       45  -
-    """
-  with_files(
-    [("sample.txt", rings.bytes), ("master.txt", years.bytes)],
-    () => expect_summary(0, expected),
-  )
-}
-
-test "warnings come last, and use the sample's own ring numbers" with scenarios {
-  rings = """
-                    |        |                              |
-         |     |    |        ||     |           |  |        |
-         ||  | |    |        ||     | |         || |        |
-    101 ---------+---------+---------+---------+---------+-------- 158
-    """
-  years = """
-    1700 +---------+---------+---------+---------+---------+--------- 1759
-          |  |  ||        | |   |  |  ||      | |    |      |  |    |
-          |      |        | |      |  ||        |              |    |
-                          | |          |                       |
-                            |          |                       |
-
-    1760 +---------+---------+---------+---------+---------+--------- 1819
-          |  | | |   ||   | | ||  | | |  |     ||||     |          ||
-          |          |    |   |     |    |       ||
-                          |         |
-                          |
-
-    1820 +--------- 1829
-         | |
-           |
-           |
-           |
-    """
-  expected = """
-    Dated: 1780 to 1836, supposing 1798 doubled.
-    The rings after 1829 lie outside the master, so they're only counted.
-    The marks don't pin down ring 101, so the first year could be off.
-    The marks don't pin down rings 145 to 158, so the last year could be off.
-
-    Rank  First  Last  Score  Overlap  Supposing
-       1   1780  1836    210       49  1798 doubled
-    """
-  with_files(
-    [("sample.txt", rings.bytes), ("master.txt", years.bytes)],
-    () => expect_summary(0, expected),
-  )
-}
-
 test "a site's new master dates a sample in round 2" with scenarios {
   expected = """
     # north.txt, round 1

@@ -1,0 +1,17 @@
+1700 +---------+---------+---------+---------+---------+--------- 1759
+      |  |  ||        | |   |  |  ||      | |    |      |  |    |
+      |      |        | |      |  ||        |              |    |
+                      | |          |                       |
+                        |          |                       |
+
+1760 +---------+---------+---------+---------+---------+--------- 1819
+      |  | | |   ||   | | ||  | | |  |     ||||     |          ||
+      |          |    |   |     |    |       ||
+                      |         |
+                      |
+
+1820 +--------- 1829
+     | |
+       |
+       |
+       |

@@ -1,0 +1,4 @@
+                |        |                              |
+     |     |    |        ||     |           |  |        |
+     ||  | |    |        ||     | |         || |        |
+101 ---------+---------+---------+---------+---------+-------- 158
