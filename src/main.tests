@@ -1047,143 +1047,3 @@ test "a master whose strokes hang may start in the year 1" with scenarios {
     expect run_command("north.txt -", input: site.stdout).exit_code == 0
   })
 }
-
-test "a close reading with the date's own years is shown, in a site too" with scenarios {
-  rings = """
-                          |                     |
-                  |       |   |          |  |   |
-                  |       |   |     |   ||  |  ||        | |
-              |   |       |   |     |   ||  |  ||     |  | |    |
-    1 ---------+---------+---------+---------+---------+---------+ 60
-
-                         |
-       |                 |
-       |      |     |    |
-    61 ---------+---------+ 80
-    """
-  years = """
-    1700 +---------+---------+---------+---------+---------+--------- 1759
-         | |  |  ||        |   |       |   |  |   |   || |  ||     |
-           |  |  |             |       |   |      |   || |  ||
-           |  |  |             |       |   |           | |   |
-                                       |                     |
-
-    1760 +---------+---------+---------+--------- 1799
-          | |    | |      |     |    |          |
-          | |      |                 |          |
-                                     |          |
-                                                |
-    """
-  expected = """
-    Dated: 1710 to 1789.
-    Another reading of these years scores 435, supposing 1737 missing, 1747 doubled.
-    The marks don't pin down rings 1 to 8, so the first year could be off.
-    The marks don't pin down ring 80, so the last year could be off.
-
-    Rank  First  Last  Score  Overlap  Supposing
-       1   1710  1789    440       80  -
-
-    The sample is above, with its ring numbers, and the master is below, with its years.
-    M missing ring   DD doubled ring   = the same year again   . outside the master
-
-    Candidate 1: 1710 to 1789
-
-                             |                     |
-                     |       |   |          |  |   |
-                     |       |   |     |   ||  |  ||        | |
-                 |   |       |   |     |   ||  |  ||     |  | |    |
-       1 ---------+---------+---------+---------+---------+---------+ 60
-    1710 +---------+---------+---------+---------+---------+--------- 1769
-                 |   |       |   |  |   |   || |  ||     |  | |    |
-                     |       |   |      |   || |  ||        | |
-                     |       |   |           | |   |
-                             |                     |
-
-                           |
-         |                 |
-         |      |     |    |
-      61 ---------+---------+ 80
-    1770 +---------+--------- 1789
-         |      |     |    |
-         |                 |
-                           |
-    """
-  with_files([("sample.txt", rings.bytes), ("master.txt", years.bytes)], () => {
-    expect run_command("sample.txt master.txt --top 1") == printed(0, expected)
-    expect not run_command("sample.txt master.txt --edits 1").stdout.contains("Another reading")
-
-    site = run_command("--site sample.txt master.txt")
-    expect site.exit_code == 0
-    expect site.stdout.lines()[1..4].join("\n") == "# {expected.lines()[..3].join("\n# ")}"
-  })
-}
-
-test "so is one that supposes nothing" with scenarios {
-  rings = """
-          |  |                                 |        |
-          |  |     |                           |        | | |
-          |  |     |           |               |  |     | | |
-          |  |     | |         |        |      |  |||   ||| |
-    1 ---------+---------+---------+---------+---------+---------+ 60
-
-                      |
-                      |
-        |            ||  |
-       ||        |   ||  |
-    61 ---------+---------+ 80
-    """
-  years = """
-    1700 +---------+---------+---------+---------+---------+--------- 1759
-          |  |    |    |  |     | |         |     |   |      | |||
-          |  |    |    |  |     |           |     |          | |
-          |       |    |  |     |                 |          |
-          |            |  |                       |          |
-
-    1760 +---------+---------+---------+--------- 1799
-         ||| |     ||        |   ||  |    |   | |
-         | | |      |            ||  |    |   |
-         | | |                    |       |   |
-         |                        |
-    """
-  expected = """
-    Dated: 1710 to 1789, supposing 1741 missing, 1753 doubled.
-    Another reading of these years scores 484, supposing no missing or doubled ring.
-    The marks don't pin down rings 1 to 4, so the first year could be off.
-    The marks don't pin down ring 80, so the last year could be off.
-
-    Rank  First  Last  Score  Overlap  Supposing
-       1   1710  1789    492       78  1741 missing, 1753 doubled
-
-    The sample is above, with its ring numbers, and the master is below, with its years.
-    M missing ring   DD doubled ring   = the same year again   . outside the master
-
-    Candidate 1: 1710 to 1789
-    Missing ring: 1741 falls between rings 31 and 32 (the year could be from 1736 to 1744).
-    Doubled ring: 1753 is both rings 43 and 44.
-
-             |  |                                  |        |
-             |  |     |                            |        | | |
-             |  |     |           |                |  |     | | |
-             |  |     | |         |         |      |  |||   ||| |
-       1 ---------+---------+---------+-M--------+--DD-----+--------- 59
-    1710 +---------+---------+---------+---------+---=------+-------- 1768
-             |  |     | |         |     |   |      |  |||   ||| |
-             |  |     |           |     |          |  |     | | |
-             |  |     |                 |          |        | | |
-             |  |                       |          |        |
-
-                         |
-                         |
-           |            ||  |
-          ||        |   ||  |
-      60 +---------+---------+ 80
-    1769 -+---------+--------- 1789
-          ||        |   ||  |
-           |            ||  |
-                         |
-                         |
-    """
-  with_files([("sample.txt", rings.bytes), ("master.txt", years.bytes)], () => {
-    expect run_command("sample.txt master.txt --top 1") == printed(0, expected)
-  })
-}

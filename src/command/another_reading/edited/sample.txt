@@ -1,0 +1,11 @@
+      |  |                                 |        |
+      |  |     |                           |        | | |
+      |  |     |           |               |  |     | | |
+      |  |     | |         |        |      |  |||   ||| |
+1 ---------+---------+---------+---------+---------+---------+ 60
+
+                  |
+                  |
+    |            ||  |
+   ||        |   ||  |
+61 ---------+---------+ 80
