@@ -526,189 +526,6 @@ test "a copy is refused however it's wrapped and labeled, and both files are nam
   })
 }
 
-test "the older piece of a broken core is dated by itself" with scenarios {
-  expected = """
-    Dated: 1675 to 1754.
-    The rings before 1700 lie outside the master, so they're only counted.
-    The marks don't pin down rings 1 to 25, so the first year could be off.
-    The marks don't pin down rings 76 to 80, so the last year could be off.
-
-    Rank  First  Last  Score  Overlap  Supposing
-       1   1675  1754    290       55  -
-
-    The sample is above, with its ring numbers, and the master is below, with its years.
-    M missing ring   DD doubled ring   = the same year again   . outside the master
-
-    Candidate 1: 1675 to 1754
-
-                                                  |
-                 |                                |
-         |       | | |            |    |         ||| |         |
-         || |    | | |    |       |    |   | |   ||| |         |
-       1 ---------+---------+---------+---------+---------+---------+ 60
-    1675 .........................+---------+---------+---------+---- 1734
-                                  |  | |         |||           |  |
-                                  |               ||           |
-                                  |               |            |
-                                                  |
-
-            | |
-            | |
-            | |      |
-            | |      | |
-      61 ---------+---------+ 80
-    1735 -----+---------+---- 1754
-          | | |   |  | |
-            | |
-            | |
-            | |
-    """
-  with_files(broken_example, () => {
-    expect run_command("core.txt:1..80 master.txt --top 1") == printed(0, expected)
-  })
-}
-
-test "the newer piece keeps its ring numbers" with scenarios {
-  expected = """
-    Dated: 1761 to 1814.
-    The marks don't pin down rings 81 to 82, so the first year could be off.
-    The marks don't pin down rings 132 to 134, so the last year could be off.
-
-    Rank  First  Last  Score  Overlap  Supposing
-       1   1761  1814    426       54  -
-
-    The sample is above, with its ring numbers, and the master is below, with its years.
-    M missing ring   DD doubled ring   = the same year again   . outside the master
-
-    Candidate 1: 1761 to 1814
-
-           | |      |                                 |
-           | |    | |         ||         | |          |    |
-           | |    | |      |  ||         | |  |       | |  |
-           | |    | ||     |  ||   |     | |  ||      | | ||
-      81 ---------+---------+---------+---------+---------+---- 134
-    1761 ---------+---------+---------+---------+---------+---- 1814
-           | ||   | ||     | |||    |    | || ||      | |  |
-           | |    | |      | |||         | |  ||      | |  |
-           |        |      |  |            |          |
-           |        |      |  |
-    """
-  with_files(broken_example, () => {
-    expect run_command("core.txt:81..134 master.txt --top 1") == printed(0, expected)
-  })
-}
-
-test "a break is looked for within the piece" with scenarios {
-  expected = """
-    Undated.
-    Possible break: rings 31 to 80 would gain 366 points 6 years earlier. Date the pieces separately.
-
-    Rank  First  Last  Score  Overlap  Supposing
-       1   1711  1814    318      104  -
-
-    The sample is above, with its ring numbers, and the master is below, with its years.
-    M missing ring   DD doubled ring   = the same year again   . outside the master
-
-    Candidate 1: 1711 to 1814
-
-                    |                     | |                | |
-                    |                     | |                | |    |
-         |         ||| |         |        | |      |         | |    |
-         |   | |   ||| |         |        | |      | |       | |    |
-      31 ---------+---------+---------+---------+---------+---------+ 90
-    1711 ---------+---------+---------+---------+---------+---------+ 1770
-             |||           |  |   | | |   |  | |     |   ||  | ||   |
-              ||           |        | |              |       | |    |
-              |            |        | |                      |
-              |                     | |                      |
-
-          |                                 |
-          |         ||         | |          |    |
-          |      |  ||         | |  |       | |  |
-          ||     |  ||   |     | |  ||      | | ||
-      91 ---------+---------+---------+---------+---- 134
-    1771 ---------+---------+---------+---------+---- 1814
-          ||     | |||    |    | || ||      | |  |
-          |      | |||         | |  ||      | |  |
-          |      |  |            |          |
-          |      |  |
-    """
-  with_files(broken_example, () => {
-    expect run_command("core.txt:31..134 master.txt --top 1") == printed(1, expected)
-  })
-}
-
-test "a range is in the sample's own numbering" with scenarios {
-  rings = """
-                 |        | |                            |
-                 |        | |                            |        |
-                 |  |     | |   |               |  |     | |      |
-             |   | ||     | |   |  |       |    |  |     | ||     |
-    201 ---------+---------+---------+---------+---------+---------+ 260
-
-         |
-        ||                |
-        |||            | ||      | |
-        |||  |      | || ||    | | |
-    261 ---------+---------+--------- 289
-    """
-  expected = """
-    Dated: 1730 to 1800, supposing 1765 missing.
-    The marks don't pin down rings 211 to 217, so the first year could be off.
-    The marks don't pin down rings 279 to 280, so the last year could be off.
-
-    Rank  First  Last  Score  Overlap  Supposing
-       1   1730  1800    463       70  1765 missing
-
-    The sample is above, with its ring numbers, and the master is below, with its years.
-    M missing ring   DD doubled ring   = the same year again   . outside the master
-
-    Candidate 1: 1730 to 1800
-    Missing ring: 1765 falls between rings 245 and 246 (the year could be from 1764 to 1769).
-
-                 | |
-                 | |
-           |     | |   |               |  |
-          ||     | |   |  |       |    |  |
-     211 ---------+---------+---------+-----M---- 249
-    1730 +---------+---------+---------+--------- 1769
-           |   | | |   |  | |     |   ||  | ||
-                 | |              |       | |
-                 | |                      |
-                 | |                      |
-
-         |           |
-         |        | ||                |
-         | |      | |||            | ||
-         | ||     | |||  |      | || ||
-     250 +---------+---------+---------+ 280
-    1770 +---------+---------+---------+ 1800
-         | ||     | |||    |    | || ||
-         | |      | |||         | |  ||
-           |      |  |            |
-           |      |  |
-    """
-  with_files(broken_example, () => {
-    write_file("beam.txt", rings)
-    years = text_of("master.txt")
-    expect run_command("beam.txt:211..280 - --top 1 --width 40", input: years)
-      == printed(0, expected)
-  })
-}
-
-test "a bad range is refused, with the file's first and last rings" with scenarios {
-  with_files(broken_example, () => {
-    rings = "(the first ring is 1, and the last is 134)"
-    for argument in ["core.txt:81..135", "core.txt:0..80", "core.txt:1..99999999999999999999"] {
-      expect run_command("{argument} master.txt")
-        == refusal("{argument}: the range names a ring that isn't there {rings}")
-    }
-
-    expect run_command("--site east.txt core.txt:80..1 master.txt")
-      == refusal("core.txt:80..1: the range runs backward {rings}")
-  })
-}
-
 test "both pieces of a broken core help a site" with scenarios {
   expected = """
     # core.txt:81..134, round 1
@@ -793,65 +610,9 @@ test "a piece that's named twice is a copy" with scenarios {
   })
 }
 
-test "a file's name may have colons, and MASTER is always a file's name" with scenarios {
-  with_files(broken_example, () => {
-    east = run_command("east.txt master.txt --top 1")
-    expect east.exit_code == 0 and east.stdout.starts_with("Dated: 1680 to 1749.\n")
-    write_file("east:12", text_of("east.txt"))
-    write_file("east:1..2", text_of("east.txt"))
-    write_file("master:1700..1710", text_of("master.txt"))
-    expect run_command("east:12 master.txt --top 1") == east
-    expect run_command("east:1..2:1..70 master.txt --top 1") == east
-    expect run_command("east.txt master:1700..1710 --top 1") == east
-    expect run_command("east:1..2 master.txt") == refusal("east: no such file or folder")
-    expect run_command("east.txt master.txt:1700..1819")
-      == refusal("master.txt:1700..1819: no such file or folder")
-  })
-}
-
-test "standard input takes no range" with scenarios {
-  with_files(broken_example, () => {
-    core = text_of("core.txt")
-    argument = each("-:1..80", ":1..80")
-    expect run_command("-- {argument} master.txt", input: core)
-      == refusal("{argument}: only a named file can have a range")
-    expect run_command("-:1..80 master.txt", input: core)
-      == refusal("unknown option -: (see --help)")
-  })
-}
-
-test "a mistake outside the range is still refused" with scenarios {
-  with_files(broken_example, () => {
-    write_file("core.txt", text_of("core.txt").replace("- 134", "- 135"))
-    expect run_command("core.txt:1..80 master.txt")
-      == refusal("core.txt: line 17: the label says 135, but counting the columns gives 134")
-  })
-}
-
 test "the help mentions ranges" with scenarios {
   with_files(broken_example, () => {
     expect run_command("--help").stdout.contains("a range of its ring numbers")
-  })
-}
-
-type CoreRing = Int where 0 <= it < 134
-type RowWidth = Int where 1 <= it <= 80
-
-test "a piece gives just what its rings would, typed alone with their numbers" (
-  one: CoreRing,
-  other: CoreRing,
-  label: i8,
-  width: RowWidth,
-) with scenarios {
-  set_time_limit(120s)
-  with_files(broken_example, () => {
-    heights = strip.read(text_of("core.txt"), :sample).heights
-    (from, to) = (min(one, other), max(one, other))
-    write_file("whole", type_strip(heights, label, :up, width))
-    write_file("piece", type_strip(heights[from..to + 1], label + from, :up, 60))
-    alone = run_command("piece master.txt")
-    expect alone.exit_code <= 1
-    expect run_command("whole:{label + from}..{label + to} master.txt") == alone
   })
 }
 

@@ -1,0 +1,11 @@
+             |        | |                            |
+             |        | |                            |        |
+             |  |     | |   |               |  |     | |      |
+         |   | ||     | |   |  |       |    |  |     | ||     |
+201 ---------+---------+---------+---------+---------+---------+ 260
+
+     |
+    ||                |
+    |||            | ||      | |
+    |||  |      | || ||    | | |
+261 ---------+---------+--------- 289
