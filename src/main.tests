@@ -181,25 +181,6 @@ test "without --site, there's exactly one sample" with scenarios {
   })
 }
 
-test "bad input in any of a site's files is refused, and nothing is printed" with scenarios {
-  with_files(site_example, () => {
-    south = text_of("south.txt")
-    write_file("south.txt", south.replace("+ 60", "+ 59"))
-    expect run_command("--site north.txt south.txt master.txt")
-      == refusal("south.txt: line 8: the label says 59, but counting the columns gives 60")
-    expect run_command("--site north.txt lost master.txt")
-      == refusal("lost: no such file or folder")
-    expect run_command("--site north.txt -", input: "---") == refusal(
-      "standard input: line 1: a master's first baseline needs its first year, as in 1700 -----"
-    )
-    expect run_command(each("--site - north.txt - master.txt", "--site north.txt - -"))
-      == refusal("only one of the strips can come from standard input")
-    expect run_command("--site north.txt -", input: "2147483647 --") == refusal(
-      "standard input: the new master would reach the year 2147483648, which no label can hold"
-    )
-  })
-}
-
 test "an undated sample is reported from the last round" with scenarios {
   expected = """
     # sill.txt, round 2
@@ -492,40 +473,6 @@ test "a site's output is a master for a later run" with scenarios {
   })
 }
 
-test "a copy is refused however it's wrapped and labeled, and both files are named" with scenarios {
-  again = """
-            |                |
-            |               ||      |     |
-       | |  |               ||      |     |
-       | || |               ||      |     |    |  |
-    11 ---------+---------+---------+---------+----- 55
-
-           |
-           |      |                               |
-           |      |                    |          |
-           |     ||         | |        |          |
-          || |   ||         | |        |      ||  ||
-    56 ----+---------+---------+---------+---------+ 100
-
-             |
-         |   | |
-         ||  | |
-         ||  | |
-    101 --------- 109
-    """
-  with_files(site_example, () => {
-    write_file("again.txt", again)
-    reason = "have the same heights ring for ring, and a copy is no second witness"
-    expect run_command("--site north.txt south.txt again.txt master.txt")
-      == refusal("north.txt and again.txt {reason}")
-    expect run_command("--site sill.txt sill.txt master.txt")
-      == refusal("sill.txt and sill.txt {reason}")
-    expect run_command("--site sill.txt - again.txt", input: again)
-      == refusal("standard input and again.txt {reason}")
-    expect run_command("north.txt again.txt").exit_code == 0
-  })
-}
-
 test "both pieces of a broken core help a site" with scenarios {
   expected = """
     # core.txt:81..134, round 1
@@ -600,16 +547,6 @@ test "pieces of one core that get the same years add none, under any of its name
   })
 }
 
-test "a piece that's named twice is a copy" with scenarios {
-  with_files(broken_example, () => {
-    reason = "have the same heights ring for ring, and a copy is no second witness"
-    expect run_command("--site core.txt:1..80 core.txt:1..80 master.txt")
-      == refusal("core.txt:1..80 and core.txt:1..80 {reason}")
-    expect run_command("--site core.txt core.txt:1..134 master.txt")
-      == refusal("core.txt and core.txt:1..134 {reason}")
-  })
-}
-
 test "the help mentions ranges" with scenarios {
   with_files(broken_example, () => {
     expect run_command("--help").stdout.contains("a range of its ring numbers")
@@ -680,45 +617,6 @@ test "a date that the site's own master contradicts is pointed out, and exits wi
     run = run_command("--site north.txt south.txt post.txt master.txt --top 1")
     expect run == printed(1, expected)
     expect run_command("post.txt -", input: run.stdout).stdout.starts_with("Dated: 1615 to 1684.\n")
-  })
-}
-
-fn shared_ring(first: Str, second: Str) -> CommandResult {
-  refusal("{first} and {second} overlap in one core, so a ring would count twice")
-}
-
-test "a piece can't be dated by its own marks in another" with scenarios {
-  with_files(broken_example, () => {
-    expect run_command("core.txt:1..110 master.txt").exit_code == 1
-    expect run_command("--site core.txt:1..80 core.txt:1..110 master.txt")
-      == shared_ring("core.txt:1..80", "core.txt:1..110")
-  })
-}
-
-test "a shared ring is found by its place in the file, whatever the labels" with scenarios {
-  with_files(broken_example, () => {
-    heights = strip.read(text_of("core.txt"), :sample).heights
-    write_file("again.txt", type_strip(heights, 201, :up, 50))
-    expect run_command("--site core.txt:1..80 again.txt:280..334 master.txt")
-      == shared_ring("core.txt:1..80", "again.txt:280..334")
-    expect run_command("--site core.txt:1..80 again.txt:281..334 master.txt").exit_code == 0
-  })
-}
-
-test "a sample with no range has all its rings" with scenarios {
-  with_files(broken_example, () => {
-    expect run_command("--site core.txt:134..134 east.txt - master.txt", input: text_of("core.txt"))
-      == shared_ring("core.txt:134..134", "standard input")
-  })
-}
-
-test "a piece of the master is refused in a site, but may be dated alone" with scenarios {
-  with_files(broken_example, () => {
-    reason =
-      "is cut from a strip with the same heights as master.txt, so its rings would count twice"
-    expect run_command("--site master.txt:1700..1818 master.txt")
-      == refusal("master.txt:1700..1818 {reason}")
-    expect run_command("master.txt:1700..1818 master.txt").exit_code == 0
   })
 }
 

@@ -1,0 +1,18 @@
+        |                |
+        |               ||      |     |
+   | |  |               ||      |     |
+   | || |               ||      |     |    |  |
+11 ---------+---------+---------+---------+----- 55
+
+       |
+       |      |                               |
+       |      |                    |          |
+       |     ||         | |        |          |
+      || |   ||         | |        |      ||  ||
+56 ----+---------+---------+---------+---------+ 100
+
+         |
+     |   | |
+     ||  | |
+     ||  | |
+101 --------- 109
