@@ -1,6 +1,5 @@
 // These tests run the real main on a simulated machine.
 import server/scenarios { CommandResult, read_file, run_command, write_file }
-import ./typist { type_strip }
 
 const master: [u8] = embed "../examples/master.txt"
 const beam: [u8] = embed "../examples/beam.txt"
@@ -119,431 +118,12 @@ test "a comment needn't be UTF-8" with scenarios {
   })
 }
 
-test "a site's new master dates a sample in round 2" with scenarios {
-  expected = """
-    # north.txt, round 1
-    # Dated: 1660 to 1759, supposing 1730 missing.
-    # The rings before 1700 lie outside the master, so they're only counted.
-    # The marks don't pin down rings 1 to 44, so the first year could be off.
-    # The marks don't pin down ring 99, so the last year could be off.
-    #
-    # Rank  First  Last  Score  Overlap  Supposing
-    #    1   1660  1759    369       59  1730 missing
-
-    # south.txt, round 1
-    # Dated: 1668 to 1749.
-    # The rings before 1700 lie outside the master, so they're only counted.
-    # The marks don't pin down rings 1 to 35, so the first year could be off.
-    # The marks don't pin down rings 80 to 82, so the last year could be off.
-    #
-    # Rank  First  Last  Score  Overlap  Supposing
-    #    1   1668  1749    347       50  -
-
-    # sill.txt, round 2
-    # Dated: 1650 to 1711.
-    # The rings before 1668 lie outside the master, so they're only counted.
-    # The marks don't pin down rings 1 to 32, so the first year could be off.
-    #
-    # Rank  First  Last  Score  Overlap  Supposing
-    #    1   1650  1711    213       44  -
-
-    # Samples dated: 3 of 3. Years added: 40.
-    1660 +---------+---------+---------+---------+---------+--------- 1719
-         | ||||               ||      |     |       |    || |   ||
-         | || |               ||      |     |       |    || |    |
-           |  |               ||      |     |             | |    |
-              |               ||      |                   |      |
-              |                                           |      |
-                                                          |
-                                                          |
-
-    1720 +---------+---------+---------+---------+---------+--------- 1779
-         ||   || | |       || |   ||  || ||  | |  ||   ||         |
-         ||   || | |       |      ||  || ||  | |  ||   ||         |
-               | | |       |          || ||  | |   |   ||         |
-                 | |       |          |  |   | |       |          |
-                   |                  |      | |       |          |
-                   |                                   |
-                   |
-    """
-  with_files(site_example, () => {
-    expect run_command("--site north.txt south.txt sill.txt master.txt --top 1")
-      == printed(0, expected)
-  })
-}
-
 test "without --site, there's exactly one sample" with scenarios {
   with_files(beam_example, () => {
     expect run_command("beam splinter master")
       == refusal("too many arguments for SAMPLE MASTER: expected 2 (see --help)")
     expect run_command(each("", "beam", "--site master"))
       == refusal("too few arguments for SAMPLE MASTER: expected 2 (see --help)")
-  })
-}
-
-test "an undated sample is reported from the last round" with scenarios {
-  expected = """
-    # sill.txt, round 2
-    # Dated: 1650 to 1711.
-    # The rings before 1668 lie outside the master, so they're only counted.
-    # The marks don't pin down rings 1 to 32, so the first year could be off.
-    #
-    # Rank  First  Last  Score  Overlap  Supposing
-    #    1   1650  1711    213       44  -
-    #    2   1744  1804     89       35  1757 doubled
-    #    3   1752  1813     87       28  -
-
-    # stray.txt, round 3
-    # Undated.
-    # Weak match: the best candidate scores 71, and a date needs 150.
-    # Near tie: the best two candidates score 71 and 66.
-    #
-    # Rank  First  Last  Score  Overlap  Supposing
-    #    1   1702  1752     71       50  1710 missing
-    #    2   1682  1730     66       48  1711 doubled
-    #    3   1703  1752     61       50  -
-    # There are more near ties than these. Raise --top to list them.
-
-    # south.txt, round 1
-    # Dated: 1668 to 1749.
-    # The rings before 1700 lie outside the master, so they're only counted.
-    # The marks don't pin down rings 1 to 35, so the first year could be off.
-    # The marks don't pin down rings 80 to 82, so the last year could be off.
-    #
-    # Rank  First  Last  Score  Overlap  Supposing
-    #    1   1668  1749    347       50  -
-    #    2   1695  1777    119       77  1741 missing
-    #    3   1656  1738     30       38  1727 missing
-
-    # north.txt, round 1
-    # Dated: 1660 to 1759, supposing 1730 missing.
-    # The rings before 1700 lie outside the master, so they're only counted.
-    # The marks don't pin down rings 1 to 44, so the first year could be off.
-    # The marks don't pin down ring 99, so the last year could be off.
-    #
-    # Rank  First  Last  Score  Overlap  Supposing
-    #    1   1660  1759    369       59  1730 missing
-    #    2   1614  1712     52       13  -
-    #    3   1756  1854     47       24  -
-
-    # Samples dated: 3 of 4. Years added: 40.
-    1660 +---------+---------+---------+---------+---------+--------- 1719
-         | ||||               ||      |     |       |    || |   ||
-         | || |               ||      |     |       |    || |    |
-           |  |               ||      |     |             | |    |
-              |               ||      |                   |      |
-              |                                           |      |
-                                                          |
-                                                          |
-
-    1720 +---------+---------+---------+---------+---------+--------- 1779
-         ||   || | |       || |   ||  || ||  | |  ||   ||         |
-         ||   || | |       |      ||  || ||  | |  ||   ||         |
-               | | |       |          || ||  | |   |   ||         |
-                 | |       |          |  |   | |       |          |
-                   |                  |      | |       |          |
-                   |                                   |
-                   |
-    """
-  with_files(site_example, () => {
-    expect run_command("--site sill.txt stray.txt south.txt north.txt master.txt")
-      == printed(1, expected)
-  })
-}
-
-test "one dated sample adds no year to a site's master" with scenarios {
-  expected = """
-    # north.txt, round 1
-    # Dated: 1660 to 1759, supposing 1730 missing.
-    # The rings before 1700 lie outside the master, so they're only counted.
-    # The marks don't pin down rings 1 to 44, so the first year could be off.
-    # The marks don't pin down ring 99, so the last year could be off.
-    #
-    # Rank  First  Last  Score  Overlap  Supposing
-    #    1   1660  1759    369       59  1730 missing
-
-    # sill.txt, round 2
-    # Undated.
-    # Short overlap: the best candidate compares 12 years, and a date needs 30.
-    # Weak match: the best candidate scores 105, and a date needs 150.
-    # Near tie: the best two candidates score 105 and 89.
-    #
-    # Rank  First  Last  Score  Overlap  Supposing
-    #    1   1650  1711    105       12  -
-    #    2   1744  1804     89       35  1757 doubled
-    # There are more near ties than these. Raise --top to list them.
-
-    # Samples dated: 1 of 2. Years added: 0.
-    1700 +---------+---------+---------+--------- 1739
-            |    || |   ||   |     | | |       |
-            |    || |   ||         | | |       |
-                  | |    |         | | |       |
-                  |      |           | |       |
-                  |      |             |
-                  |                    |
-                  |
-
-    1740 +---------+---------+---------+--------- 1779
-          |   ||  || ||  | |  ||   ||         |
-              ||  || ||  | |  ||   ||         |
-                  || ||  | |   |   ||         |
-                  |  |   | |       |          |
-                  |      | |       |          |
-                                   |
-    """
-  with_files(site_example, () => {
-    expect run_command("--site north.txt sill.txt master.txt --top 1 --width 40")
-      == printed(1, expected)
-  })
-}
-
-test "a site's master is rescaled even if nothing is dated" with scenarios {
-  chip = """
-            |
-      |     |
-    1 -------- 8
-    """
-  expected = """
-    # splinter.txt, round 1
-    # Undated.
-    # Short overlap: the best candidate compares 8 years, and a date needs 30.
-    # Weak match: the best candidate scores 52, and a date needs 150.
-    # Near tie: the best two candidates score 52 and 45.
-    #
-    # Rank  First  Last  Score  Overlap  Supposing
-    #    1   1703  1710     52        8  -
-    #    2   1720  1727     45        8  -
-    # There are more near ties than these. Raise --top to list them.
-
-    # Samples dated: 0 of 1. Years added: 0.
-    1700 +---------+---------+---------+---------+---------+--------- 1759
-            |    || |    |   |     | | |       |  |   ||  || ||  | |
-            |    || |    |   |     | | |       |  |   ||  || ||  | |
-                  | |    |         | | |       |          || ||  | |
-                  |      |           | |                  |      | |
-                  |      |           | |                  |      | |
-                  |                    |
-
-    1760 +---------+--------- 1779
-          ||   ||         |
-          ||   ||         |
-           |   ||         |
-               |          |
-               |          |
-               |
-    """
-  with_files(site_example, () => {
-    write_file("splinter.txt", chip)
-    expect run_command("--site splinter.txt master.txt --top 1") == printed(1, expected)
-  })
-}
-
-test "a site may have a sample on standard input, and years before 1" with scenarios {
-  piped = """
-                                        |
-        |        |                      |      |
-        ||       |  |         ||  |     |      |   |      |  |
-        ||       || |     | | ||  | | | |      |   |      |  |
-        || |     || |    |||| ||  | | | |     ||   |   | ||  |  |
-    101 ---------+---------+---------+---------+---------+---------+ 160
-
-                 |                       |
-               | |                   |   |   |
-               | | |       |         |  ||   |
-           |   | | |       | | |  |  |  ||  |||
-         |||   | | |       ||||| ||  |  ||  |||
-    161 ---------+---------+---------+---------+- 201
-    """
-  post = """
-                 |                                      |
-        ||       |      |          |                    |
-        ||      ||      |   |      |            |     | |
-      | ||      ||     ||   |   || |  |       | |   | | |        |
-      | ||  |   ||     |||  |   ||||  |  |    | |   | | |        |
-    1 ---------+---------+---------+---------+---------+---------+ 60
-
-            |
-            |      |
-            |      |
-       |||  |      |
-       ||| ||     ||
-    61 ---------+--- 73
-    """
-  years = """
-    -60 +---------+---------+---------+---------+---------+--------- -1
-           |||| |   | || ||   |||| ||  | | ||     |||  |   | ||  |
-            |||     | || ||    |   ||  | | ||      |   |      |  |
-            ||      | ||  |        ||    |  |      |   |      |  |
-             |      | |   |        ||       |      |   |      |
-
-    0 +---------+--------- 19
-      |    |||   | |||
-      |      |   | |||
-                 | |||
-                   |||
-    """
-  expected = """
-    # -, round 1
-    # Dated: -55 to 44, supposing -25 doubled.
-    # The rings after 19 lie outside the master, so they're only counted.
-    # The marks don't pin down rings 101 to 108, so the first year could be off.
-    # The marks don't pin down rings 171 to 201, so the last year could be off.
-    #
-    # Rank  First  Last  Score  Overlap  Supposing
-    #    1    -55    44    692       74  -25 doubled
-
-    # post.txt, round 1
-    # Dated: -35 to 37.
-    # The rings after 19 lie outside the master, so they're only counted.
-    # The marks don't pin down rings 1 to 2, so the first year could be off.
-    # The marks don't pin down rings 50 to 73, so the last year could be off.
-    #
-    # Rank  First  Last  Score  Overlap  Supposing
-    #    1    -35    37    512       55  -
-
-    # Samples dated: 2 of 2. Years added: 18.
-    -60 +---------+---------+---------+---------+--------- -11
-           |||| |   | || ||   |||| ||  | | ||     |||  |
-            |||     | || ||   |||| ||  | | ||     ||   |
-            |||     | || ||    |   ||  |   ||      |   |
-            ||      | || |         ||       |      |   |
-             |      | |            ||       |      |   |
-                      |                     |
-
-    -10 +---------+---------+---------+---------+------- 37
-         ||||  |  |    |||   | |||       ||||| ||  |  ||
-         |  |  |  |    | |   | |||       ||||| ||  |  ||
-            |  |         |   | |||         | |  |  |  ||
-            |  |             | |||              |      |
-            |                  |||              |      |
-                                                       |
-    """
-  with_files(site_example, () => {
-    write_file("post.txt", post)
-    write_file("master.txt", years)
-    expect run_command("--site - post.txt master.txt --top 1 --width 50 --edits 1", input: piped)
-      == printed(0, expected)
-  })
-}
-
-test "a site's output is a master for a later run" with scenarios {
-  peg = """
-       |
-       |                |      |
-       |                |      |                   |      |
-       |               ||   |  |                  || |    |
-       |               ||   |  |     |       |    || |    |
-    1 ---------+---------+---------+---------+---------+------ 56
-    """
-  expected = """
-    Dated: 1664 to 1719.
-    The marks don't pin down ring 1, so the first year could be off.
-    The marks don't pin down rings 54 to 56, so the last year could be off.
-
-    Rank  First  Last  Score  Overlap  Supposing
-       1   1664  1719    275       56  -
-
-    The sample is above, with its ring numbers, and the master is below, with its years.
-    M missing ring   DD doubled ring   = the same year again   . outside the master
-
-    Candidate 1: 1664 to 1719
-
-          |
-          |                |      |
-          |                |      |                   |      |
-          |               ||   |  |                  || |    |
-          |               ||   |  |     |       |    || |    |
-       1 ---------+---------+---------+---------+---------+------ 56
-    1664 ------+---------+---------+---------+---------+--------- 1719
-         ||               ||      |     |       |    || |   ||
-          |               ||      |     |       |    || |    |
-          |               ||      |     |             | |    |
-          |               ||      |                   |      |
-          |                                           |      |
-                                                      |
-                                                      |
-    """
-  with_files(site_example, () => {
-    write_file("peg.txt", peg)
-    write_file(
-      "site.txt",
-      run_command("--site north.txt south.txt sill.txt master.txt --top 1").stdout,
-    )
-    expect run_command("peg.txt site.txt --top 1") == printed(0, expected)
-  })
-}
-
-test "both pieces of a broken core help a site" with scenarios {
-  expected = """
-    # core.txt:81..134, round 1
-    # Dated: 1761 to 1814.
-    # The marks don't pin down rings 81 to 82, so the first year could be off.
-    # The marks don't pin down rings 132 to 134, so the last year could be off.
-    #
-    # Rank  First  Last  Score  Overlap  Supposing
-    #    1   1761  1814    426       54  -
-
-    # east.txt, round 1
-    # Dated: 1680 to 1749.
-    # The rings before 1700 lie outside the master, so they're only counted.
-    # The marks don't pin down rings 1 to 20, so the first year could be off.
-    # The marks don't pin down rings 61 to 70, so the last year could be off.
-    #
-    # Rank  First  Last  Score  Overlap  Supposing
-    #    1   1680  1749    259       50  -
-
-    # core.txt:1..80, round 1
-    # Dated: 1675 to 1754.
-    # The rings before 1700 lie outside the master, so they're only counted.
-    # The marks don't pin down rings 1 to 25, so the first year could be off.
-    # The marks don't pin down rings 76 to 80, so the last year could be off.
-    #
-    # Rank  First  Last  Score  Overlap  Supposing
-    #    1   1675  1754    290       55  -
-
-    # Samples dated: 3 of 3. Years added: 20.
-    1680 +---------+---------+---------+---------+---------+--------- 1739
-            | | |    |       |  | |   |||   ||| || |      || |   | |
-            | | |    |       |  | |         |||           |  |     |
-            |   |            |    |         |||           |        |
-                |            |               |            |        |
-                |                            |                     |
-                                             |                     |
-                                             |                     |
-
-    1740 +---------+---------+---------+---------+---------+--------- 1799
-         |   |  | |     |   ||  | ||   | ||     | |||   ||    | || ||
-         |      | |     |   ||  | |    | ||     | |||         | |  ||
-         |      |       |       | |    | |      |  ||         | |  |
-         |                      | |    | |      |  ||         | |
-         |                      |        |      |  |            |
-         |                      |        |
-         |
-
-    1800 +---------+--------- 1819
-               | | ||       |
-               | |  |       |
-               | |  |
-               |    |
-               |
-    """
-  with_files(broken_example, () => {
-    expect run_command("--site core.txt:81..134 east.txt core.txt:1..80 master.txt --top 1")
-      == printed(0, expected)
-  })
-}
-
-test "pieces of one core that get the same years add none, under any of its names" with scenarios {
-  with_files(broken_example, () => {
-    heights = strip.read(text_of("core.txt"), :sample).heights
-    write_file("core.txt", type_strip(heights[..80] + heights[..79], 1, :up, 60))
-    write_file("copy.txt", text_of("core.txt"))
-    other = each("core.txt", "./core.txt", "copy.txt")
-    run = run_command("--site core.txt:1..80 {other}:81..159 master.txt")
-    expect run.exit_code == 0
-    expect run.stdout.contains("\n# Samples dated: 2 of 2. Years added: 0.\n")
-    expect run_command("--site core.txt:1..80 {other}:81..159 east.txt master.txt").stdout
-      .contains("\n# Samples dated: 3 of 3. Years added: 20.\n")
   })
 }
 

@@ -1,0 +1,11 @@
+-60 +---------+---------+---------+---------+---------+--------- -1
+       |||| |   | || ||   |||| ||  | | ||     |||  |   | ||  |
+        |||     | || ||    |   ||  | | ||      |   |      |  |
+        ||      | ||  |        ||    |  |      |   |      |  |
+         |      | |   |        ||       |      |   |      |
+
+0 +---------+--------- 19
+  |    |||   | |||
+  |      |   | |||
+             | |||
+               |||

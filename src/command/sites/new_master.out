@@ -1,0 +1,17 @@
+1660 +---------+---------+---------+---------+---------+--------- 1719
+     | ||||               ||      |     |       |    || |   ||
+     | || |               ||      |     |       |    || |    |
+       |  |               ||      |     |             | |    |
+          |               ||      |                   |      |
+          |                                           |      |
+                                                      |
+                                                      |
+
+1720 +---------+---------+---------+---------+---------+--------- 1779
+     ||   || | |       || |   ||  || ||  | |  ||   ||         |
+     ||   || | |       |      ||  || ||  | |  ||   ||         |
+           | | |       |          || ||  | |   |   ||         |
+             | |       |          |  |   | |       |          |
+               |                  |      | |       |          |
+               |                                   |
+               |

@@ -1,0 +1,13 @@
+                                    |
+    |        |                      |      |
+    ||       |  |         ||  |     |      |   |      |  |
+    ||       || |     | | ||  | | | |      |   |      |  |
+    || |     || |    |||| ||  | | | |     ||   |   | ||  |  |
+101 ---------+---------+---------+---------+---------+---------+ 160
+
+             |                       |
+           | |                   |   |   |
+           | | |       |         |  ||   |
+       |   | | |       | | |  |  |  ||  |||
+     |||   | | |       ||||| ||  |  ||  |||
+161 ---------+---------+---------+---------+- 201
