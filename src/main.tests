@@ -17,10 +17,6 @@ pub fn with_files(files: [(Str, [u8])], scene: fn()) {
 
 pub fn text_of(file: Str) -> Text { read_file(file) else panic("no such file") }
 
-pub fn printed(exit_code: u8, lines: Str) -> CommandResult {
-  CommandResult { exit_code, stdout: "{lines}\n" }
-}
-
 pub fn refusal(message: Str) -> CommandResult {
   CommandResult { exit_code: 2, stderr: "crossdate: {message}\n" }
 }
@@ -99,25 +95,6 @@ test "the defaults are those in README.md" with scenarios {
   })
 }
 
-test "bad input is refused, and nothing is printed" with scenarios {
-  with_files(beam_example, () => {
-    expect run_command("lost master") == refusal("lost: no such file or folder")
-    expect run_command("- -") == refusal("only one of the strips can come from standard input")
-    expect run_command("- master", input: "|\n -")
-      == refusal("standard input: line 1, column 1: this stroke is beyond the end of its baseline")
-    expect run_command("beam -", input: "---") == refusal(
-      "standard input: line 1: a master's first baseline needs its first year, as in 1700 -----"
-    )
-    expect run_command("beam master --top 0") == refusal("--top: has to be at least 1 (see --help)")
-  })
-}
-
-test "a comment needn't be UTF-8" with scenarios {
-  with_files(beam_example, () => {
-    expect run_command("- master", input: concat(["# G", [0xf6], "ttingen\n", beam])).exit_code == 0
-  })
-}
-
 test "without --site, there's exactly one sample" with scenarios {
   with_files(beam_example, () => {
     expect run_command("beam splinter master")
@@ -130,159 +107,5 @@ test "without --site, there's exactly one sample" with scenarios {
 test "the help mentions ranges" with scenarios {
   with_files(broken_example, () => {
     expect run_command("--help").stdout.contains("a range of its ring numbers")
-  })
-}
-
-test "a date that the site's own master contradicts is pointed out, and exits with 1"
-    with scenarios {
-  expected = """
-    # north.txt, round 1
-    # Dated: 1610 to 1749.
-    # The rings before 1700 lie outside the master, so they're only counted.
-    # The marks don't pin down rings 1 to 91, so the first year could be off.
-    # The marks don't pin down rings 139 to 140, so the last year could be off.
-    #
-    # Rank  First  Last  Score  Overlap  Supposing
-    #    1   1610  1749    241       50  -
-
-    # south.txt, round 1
-    # Dated: 1600 to 1759.
-    # The rings before 1700 lie outside the master, so they're only counted.
-    # The marks don't pin down rings 1 to 101, so the first year could be off.
-    # The marks don't pin down rings 155 to 160, so the last year could be off.
-    #
-    # Rank  First  Last  Score  Overlap  Supposing
-    #    1   1600  1759    374       60  -
-
-    # post.txt, round 1
-    # Dated: 1714 to 1782, supposing 1743 doubled.
-    # Conflict: the new master dates it 1615 to 1684.
-    # The marks don't pin down rings 1 to 24, so the first year could be off.
-    # The marks don't pin down rings 64 to 70, so the last year could be off.
-    #
-    # Rank  First  Last  Score  Overlap  Supposing
-    #    1   1714  1782    178       68  1743 doubled
-
-    # Samples dated: 3 of 3. Years added: 90.
-    1610 +---------+---------+---------+---------+---------+--------- 1669
-         |   |  | || |     | | |   |   || | ||  | | ||||  | |    | |
-         |   |  |  | |     | |     |   || | ||  | | ||||  | |    |
-         |   |     | |     | |     |   || | ||  |    |||
-         |   |     |       |           |  | ||  |     |
-             |                            | |
-             |
-
-    1670 +---------+---------+---------+---------+---------+--------- 1729
-             || || |   ||  |   |        |      |    |  | |  |   |  ||
-             || || |       |            |      |    |  |        |  ||
-             |  ||                      |      |    |           |  ||
-             |  |                       |      |                |  ||
-                |                       |      |
-                                               |
-
-    1730 +---------+---------+---------+---------+---------+--------- 1789
-           |      || | |  | | ||||  | |    |      ||| ||    |
-                  || |    |     |          |       || ||    |
-                   | |    |     |                  || ||
-                   |      |     |                     ||
-                   |            |                     ||
-                                                      ||
-
-    1790 +--------- 1799
-          |     |
-          |     |
-          |
-    """
-  with_files(conflict_example, () => {
-    run = run_command("--site north.txt south.txt post.txt master.txt --top 1")
-    expect run == printed(1, expected)
-    expect run_command("post.txt -", input: run.stdout).stdout.starts_with("Dated: 1615 to 1684.\n")
-  })
-}
-
-fn sample_as_master(name: Str, line: Int) -> CommandResult {
-  signs = "its strokes stand and its first number is 1"
-  refusal(
-    "{name}: line {line}: this looks like a sample, since {signs} (hanging strokes would make it a master)"
-  )
-}
-
-test "a forgotten master is noticed" with scenarios {
-  with_files(site_example, () => {
-    expect run_command(each("--site north.txt south.txt", "north.txt south.txt"))
-      == sample_as_master("south.txt", 8)
-    expect run_command("north.txt -", input: text_of("south.txt"))
-      == sample_as_master("standard input", 8)
-  })
-}
-
-test "swapped files are noticed" with scenarios {
-  with_files(beam_example, () => {
-    expect run_command("master beam") == sample_as_master("beam", 6)
-  })
-}
-
-test "a master whose strokes hang may start in the year 1" with scenarios {
-  years = """
-    1 ---------+---------+---------+---------+---------+---------+ 60
-                   ||      |     |       |    || |    |   ||   ||
-                   ||      |     |             | |    |   ||   |
-                           |                   |      |    |   |
-                                               |      |        |
-                                               |
-
-    61 ---------+---------+-- 82
-       | |       || |   ||  |
-       | |       |          |
-       | |
-         |
-         |
-    """
-  expected = """
-    Dated: -7 to 92, supposing 63 missing.
-    The rings before 1 lie outside the master, so they're only counted.
-    The rings after 82 lie outside the master, so they're only counted.
-    The marks don't pin down rings 1 to 22, so the first year could be off.
-    The marks don't pin down rings 90 to 99, so the last year could be off.
-
-    Rank  First  Last  Score  Overlap  Supposing
-       1     -7    92    280       81  63 missing
-
-    The sample is above, with its ring numbers, and the master is below, with its years.
-    M missing ring   DD doubled ring   = the same year again   . outside the master
-
-    Candidate 1: -7 to 92
-    Missing ring: 63 falls between rings 70 and 71.
-
-                                                        |
-            |                |                          |      |
-            |               ||      |     |             |      |
-       | |  |               ||      |     |             |     ||
-       | || |               ||      |     |    |  |    || |   ||
-     1 ---------+---------+---------+---------+---------+---------+ 60
-    -7 ........---------+---------+---------+---------+---------+-- 52
-                            ||      |     |       |    || |    |
-                            ||      |     |             | |    |
-                                    |                   |      |
-                                                        |      |
-                                                        |
-
-                                    |      |
-                         |          |  |   | |
-             | |         |          |  ||  | |
-             | |         |      ||  || ||  | |
-    61 ---------+M---------+---------+--------- 99
-    53 -------+---------+---------+--.......... 92
-       ||   || | |       || |   ||  |
-       ||   |  | |       |          |
-        |   |  | |
-            |    |
-                 |
-    """
-  with_files(site_example, () => {
-    expect run_command("north.txt - --top 1", input: years) == printed(0, expected)
-    site = run_command("--site north.txt -", input: years)
-    expect site.stdout.contains("Years added: 0.\n 1 ---")
-    expect run_command("north.txt -", input: site.stdout).exit_code == 0
   })
 }

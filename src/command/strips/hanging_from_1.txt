@@ -1,0 +1,13 @@
+1 ---------+---------+---------+---------+---------+---------+ 60
+               ||      |     |       |    || |    |   ||   ||
+               ||      |     |             | |    |   ||   |
+                       |                   |      |    |   |
+                                           |      |        |
+                                           |
+
+61 ---------+---------+-- 82
+   | |       || |   ||  |
+   | |       |          |
+   | |
+     |
+     |
