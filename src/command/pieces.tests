@@ -9,6 +9,8 @@ const newer_piece_output: Str = embed "pieces/newer_piece.out"
 const across_the_break_output: Str = embed "pieces/across_the_break.out"
 const numbered_from_201: Str = embed "pieces/numbered_from_201.txt"
 const numbered_from_201_output: Str = embed "pieces/numbered_from_201.out"
+const negative_numbers = embed "pieces/negative_numbers/"
+const negative_numbers_output: Str = embed "pieces/negative_numbers.out"
 
 // The core lost six rings after ring 80, so this is 1675 to 1754, and the rest is 1761 to 1814.
 test "the older piece of a broken core is dated by itself" with scenarios {
@@ -107,5 +109,14 @@ test "standard input takes no range" with scenarios {
       == refusal("{argument}: only a named file can have a range")
     expect run_command("-:1..80 master.txt", input: core)
       == refusal("unknown option -: (see --help)")
+  })
+}
+
+test "a range may start below 0, in a file with a byte-order mark and CR LF line endings"
+    with scenarios {
+  with_files(negative_numbers, () => {
+    write_file("sample.txt", "\u{feff}" + text_of("sample.txt").replace("\n", "\r\n"))
+    expect run_command("sample.txt:-20..29 master.txt --top 1")
+      == CommandResult { exit_code: 0, stdout: negative_numbers_output }
   })
 }

@@ -5,6 +5,7 @@ import ../strip
 import ../typist { type_strip }
 
 const north_again: Str = embed "site_refusals/north_again.txt"
+const past_the_last_label = embed "site_refusals/past_the_last_label/"
 
 test "bad input in any of a site's files is refused, and nothing is printed" with scenarios {
   with_files(site_example, () => {
@@ -85,5 +86,13 @@ test "a piece of the master is refused in a site, but may be dated alone" with s
     expect run_command("--site master.txt:1700..1818 master.txt")
       == refusal("master.txt:1700..1818 {reason}")
     expect run_command("master.txt:1700..1818 master.txt").exit_code == 0
+  })
+}
+
+test "a site is refused if it would grow past the last year that a label can hold" with scenarios {
+  with_files(past_the_last_label, () => {
+    expect run_command("--site north.txt south.txt master.txt") == refusal(
+      "master.txt: the new master would reach the year 2147483652, which no label can hold"
+    )
   })
 }

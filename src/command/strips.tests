@@ -1,9 +1,12 @@
 // What the command makes of its files. strip.tests and row.tests have each mistake in a strip.
-import server/scenarios { CommandResult, run_command }
+import server/scenarios { CommandResult, run_command, write_file }
 import ../main { beam_example, refusal, site_example, text_of, with_files }
 
 const hanging_from_1: Str = embed "strips/hanging_from_1.txt"
 const hanging_from_1_output: Str = embed "strips/hanging_from_1.out"
+const ruled_line = embed "strips/ruled_line/"
+const ruled_line_output: Str = embed "strips/ruled_line.out"
+const titled = embed "strips/titled/"
 
 test "bad input is refused, and nothing is printed" with scenarios {
   with_files(beam_example, () => {
@@ -54,5 +57,22 @@ test "a master whose strokes hang may start in the year 1" with scenarios {
     site = run_command("--site north.txt -", input: hanging_from_1)
     expect site.stdout.contains("Years added: 0.\n 1 ---")
     expect run_command("north.txt -", input: site.stdout).exit_code == 0
+  })
+}
+
+// README.md warns of this. The eight dashes under the title make the first year 1712, not 1720.
+test "a ruled line is read as empty rings" with scenarios {
+  with_files(ruled_line, () => {
+    expect run_command("sample.txt master.txt --top 1")
+      == CommandResult { exit_code: 0, stdout: ruled_line_output }
+  })
+}
+
+test "a title that ends in a bare CR is refused" with scenarios {
+  with_files(titled, () => {
+    write_file("sample.txt", text_of("sample.txt").replace("# North wall\n", "# North wall\r"))
+    expect run_command("sample.txt master.txt") == refusal(
+      "sample.txt: line 1: this line has a bare CR in it, so save the file with LF or CR LF line endings"
+    )
   })
 }

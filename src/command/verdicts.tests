@@ -1,6 +1,13 @@
 // One sample is dated, or else it's undated for a reason that's given.
-import server/scenarios { run_command, write_file }
+import server/scenarios { CommandResult, run_command, write_file }
 import ../main { beam_example, text_of, with_files }
+
+const long_runs = embed "verdicts/long_runs/"
+const long_runs_output: Str = embed "verdicts/long_runs.out"
+const lacks_three_rings = embed "verdicts/lacks_three_rings/"
+const lacks_three_rings_output: Str = embed "verdicts/lacks_three_rings.out"
+const doubled_at_a_wrap = embed "verdicts/doubled_at_a_wrap/"
+const doubled_at_a_wrap_output: Str = embed "verdicts/doubled_at_a_wrap.out"
 
 test "the beam is dated, with its missing ring" with scenarios {
   with_files(beam_example, () => {
@@ -55,5 +62,28 @@ test "a near tie exits with 1, and lists both places" with scenarios {
       "   1   1701  1740    390       40  -",
       "   2   1741  1780    390       40  -",
     ]
+  })
+}
+
+// The marks come in runs of five, so most of them still meet a year earlier or later.
+test "a rival one year away is a near tie, and both are drawn" with scenarios {
+  with_files(long_runs, () => {
+    expect run_command("sample.txt master.txt --top 1")
+      == CommandResult { exit_code: 1, stdout: long_runs_output }
+  })
+}
+
+test "a sample that lacks three rings is undated, and is told to raise --edits" with scenarios {
+  with_files(lacks_three_rings, () => {
+    expect run_command("sample.txt master.txt --top 1")
+      == CommandResult { exit_code: 1, stdout: lacks_three_rings_output }
+  })
+}
+
+test "a doubled ring in the year -1 is drawn, though a wrap falls between its halves"
+    with scenarios {
+  with_files(doubled_at_a_wrap, () => {
+    expect run_command("sample.txt master.txt --top 1 --width 30")
+      == CommandResult { exit_code: 0, stdout: doubled_at_a_wrap_output }
   })
 }

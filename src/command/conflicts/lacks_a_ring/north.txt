@@ -1,0 +1,16 @@
+         |     |          |         |  |                 |
+         | ||  |   |      |         | |||       |        |   |
+         | ||  |   |      |         | |||       |       ||   |
+         | ||  |   |     || |       | |||   |   |  |    ||  ||
+1 ---------+---------+---------+---------+---------+---------+ 60
+
+                              ||    |   |
+            |     |  |        ||    |   |            |        |
+            |     |  |        ||    |  || |       |  |       ||
+            |     | ||        ||    |  || |       |  |    |  ||
+61 ---------+---------+---------+---------+---------+---------+ 120
+
+     ||        |   |
+     ||        ||  |  |
+    ||| |      ||  |  |
+121 ---------+---------+ 140

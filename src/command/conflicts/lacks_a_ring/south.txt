@@ -1,0 +1,17 @@
+         |         |     |          |         |  |
+         |         | ||  |   |      |         | |||       |
+        ||         | ||  |   |      |     |   | |||       |
+        || |       | ||  |   |     || |   |   | |||   |   |  |
+1 ---------+---------+---------+---------+---------+---------+ 60
+
+        |                               ||    |   |
+        |   |         |     |  |        ||    |   |
+       ||   |         |     |  |        ||    |  || |       |
+    |  ||  ||         |     | ||        ||    |  || |       |
+61 ---------+---------+---------+---------+---------+---------+ 120
+
+                                     | |
+    |        | ||        |   |       | |  |
+    |       || ||        ||  |  |    | |  |
+    |    |  ||||| |      ||  |  |    | || |
+121 ---------+---------+---------+---------+ 160

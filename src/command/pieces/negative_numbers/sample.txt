@@ -1,0 +1,11 @@
+    | |    |                         | |
+    | |    |                    |    |||  |
+    | |    ||||    |          | |    |||  |
+    | ||   ||||    |  |       | |   ||||  |
+-30 +---------+---------+---------+--------- 9
+
+              |           |    |
+          |   |      |    |    |
+          |   |      ||   |    |
+      |   |   |      ||   |    |
+10 +---------+---------+--------- 39

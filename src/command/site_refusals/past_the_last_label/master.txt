@@ -1,0 +1,5 @@
+2147483598 --+---------+---------+---------+---------+------- 2147483647
+            || || ||   ||||    |  |       | |   ||||  |    |
+               || |    ||||    |          | |    |||  |
+                | |    |                    |    |||  |
+                | |    |                         | |

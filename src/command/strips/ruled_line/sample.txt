@@ -1,0 +1,8 @@
+# North wall
+--------
+
+                  | |               |           |
+             |    |||  |        |   |      |    |
+|          | |    |||  |        |   |      ||   |
+|  |       | |   ||||  |    |   |   |      ||   |
+---------+---------+---------+---------+---------+

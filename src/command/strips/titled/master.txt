@@ -1,0 +1,11 @@
+1700 +---------+---------+---------+---------+---------+--------- 1759
+      || || ||   ||||    |  |       | |   ||||  |    |   |   |
+         || |    ||||    |          | |    |||  |        |   |
+          | |    |                    |    |||  |        |   |
+          | |    |                         | |               |
+
+1760 +---------+--------- 1779
+        ||   |    |   ||
+        ||   |    |    |
+        |    |    |
+             |    |

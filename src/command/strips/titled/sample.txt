@@ -1,0 +1,12 @@
+# North wall
+  | |    |                         | |               |
+  | |    |                    |    |||  |        |   |      |
+  | |    ||||    |          | |    |||  |        |   |      ||
+  | ||   ||||    |  |       | |   ||||  |    |   |   |      ||
+1 ---------+---------+---------+---------+---------+---------+ 60
+
+      |    |
+      |    |
+      |    |
+      |    |
+61 ---------+ 70

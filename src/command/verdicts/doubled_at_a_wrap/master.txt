@@ -1,0 +1,11 @@
+-40 +---------+---------+---------+---------+---------+--------- 19
+          | | |  || |||| | ||  |  |  |  ||     |           |
+          |   |  || | |  | ||  |  |  |  ||                 |
+          |   |     | |           |  |  ||
+          |   |     | |
+
+20 +---------+--------- 39
+     | ||      |     ||
+     |  |            ||
+     |  |            ||
+                     |

@@ -1,0 +1,7 @@
+  |     | |
+  |     | |           |  |  || ||                      |  |
+  |  || | |  | ||  |  |  |  || ||               |      |  |
+  |  || |||| | ||  |  |  |  || ||   |           |      | ||
+1 ---------+---------+---------+---------+---------+---------+ 60
+
+61 - 61

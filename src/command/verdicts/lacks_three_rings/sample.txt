@@ -1,0 +1,10 @@
+  ||  |     |
+  ||  |  |  |               |      |
+  ||  || |  |               |      |     |                 |
+  ||  || || |               |      |     |       |         |
+1 ---------+---------+---------+---------+---------+---------+ 60
+
+     |           |                   |      | |
+     |         | |        |          || ||  | |
+     |   |     | |        |  |   ||  || ||  | |  |
+61 ---------+---------+---------+---------+------- 107

@@ -1,0 +1,2 @@
+1700 +---------+---------+---------+---------+---------+-- 1752
+         |||||     |||||   |||||       |||||    |||||
