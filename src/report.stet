@@ -154,7 +154,7 @@ pub fn summarize(pair: Pair, sample: Strip, settings: Settings) -> Summary {
   var text = if doubts.is_empty() {
     dated(pair, listed[0], sample, settings.max_edits)
   } else {
-    undated(doubts, listed, past_limit, sample, settings)
+    undated(doubts, listed, sample, settings)
   }
 
   text.add("\n{ranking(listed)}")
@@ -260,13 +260,7 @@ fn only_counted(years: Str) -> Text {
   "The rings {years} lie outside the master, so they're only counted.\n"
 }
 
-fn undated(
-  doubts: [Doubt],
-  listed: [Candidate],
-  past_limit: Candidate?,
-  sample: Strip,
-  settings: Settings,
-) -> Text {
+fn undated(doubts: [Doubt], listed: [Candidate], sample: Strip, settings: Settings) -> Text {
   claim result.starts_with("Undated.\n")
 
   best = listed[0]
@@ -281,9 +275,7 @@ fn undated(
         "Weak match: the best candidate scores {best.score}, and a date needs {verdict.min_score}.\n"
       }
       :near_tie => "Near tie: the best two candidates score {best.score} and {listed[1].score}.\n"
-      :too_few_edits => {
-        too_few_edits(past_limit else panic("this doubt comes from a candidate past the limit"))
-      }
+      :too_few_edits(other) => too_few_edits(other)
       :possible_break(gap) => possible_break(gap, sample)
     })
   }

@@ -14,7 +14,12 @@ pub const min_lead = 20
 // Chance matches score more on longer and busier strips, so a fixed lead wouldn't be enough.
 const rival_percent = 60
 
-pub type Doubt = short_overlap | weak_match | near_tie | too_few_edits | possible_break(Slide)
+pub type Doubt =
+  | short_overlap
+  | weak_match
+  | near_tie
+  | too_few_edits(Candidate)  // the best one that has more edits than are allowed
+  | possible_break(Slide)
 
 // A near tie, as README.md defines it.
 pub spec fn nearly_ties(best: Candidate, other: Candidate) -> Bool {
@@ -145,8 +150,11 @@ pub fn doubts(
   claim result.has(:short_overlap) == (ranked[0].overlap < min_overlap)
   claim result.has(:weak_match) == (ranked[0].score < 150)
   claim result.has(:near_tie) == has_near_tie(ranked)
-  claim result.has(:too_few_edits)
-    == (past_limit is some(other) and other.score + 20 > ranked[0].score)
+  claim every other: Candidate {
+    result.has(:too_few_edits(other))
+      == (past_limit == other and other.score + 20 > ranked[0].score)
+  }
+
   claim every named: Slide { result.has(:possible_break(named)) == (gap == named) }
 
   // Whatever order they came in, nobody gets a date while another one fits about as well or better.
@@ -159,7 +167,7 @@ pub fn doubts(
   if best.overlap < min_overlap { found.push(:short_overlap) }
   if best.score < min_score { found.push(:weak_match) }
   if ranked[1..].any(other => is_near_tie(best, other)) { found.push(:near_tie) }
-  if past_limit is some(other) and is_too_close(best, other) { found.push(:too_few_edits) }
+  if past_limit is some(other) and is_too_close(best, other) { found.push(:too_few_edits(other)) }
   if gap is some(named) { found.push(:possible_break(named)) }
   found
 }

@@ -37,7 +37,8 @@ test "a variation has to stay 20 points behind" {
 
 test "a candidate past the limit on edits has to stay 20 points behind too" {
   expect doubts([at_year(1700, 500)], 30, at_year(1700, 480, edits: 3), none).is_empty()
-  expect doubts([at_year(1700, 500)], 30, at_year(1700, 481, edits: 3), none) == [:too_few_edits]
+  close = at_year(1700, 481, edits: 3)
+  expect doubts([at_year(1700, 500)], 30, close, none) == [:too_few_edits(close)]
 }
 
 test "every doubt is given" {
@@ -45,8 +46,9 @@ test "every doubt is given" {
   expect doubts(ranked, 30, none, none) == [:short_overlap, :weak_match, :near_tie]
 
   gap = Slide { piece: Piece { side: :newer, rings: 9 }, shift: 2, gain: 100 }
-  expect doubts(ranked, 30, at_year(1700, 0, edits: 3), gap)
-    == [:short_overlap, :weak_match, :near_tie, :too_few_edits, :possible_break(gap)]
+  past_limit = at_year(1700, 0, edits: 3)
+  expect doubts(ranked, 30, past_limit, gap)
+    == [:short_overlap, :weak_match, :near_tie, :too_few_edits(past_limit), :possible_break(gap)]
 }
 
 test "the shortlist leaves out variations, unless they're near ties" {
