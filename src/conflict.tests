@@ -1,5 +1,6 @@
 import ./placement { Edit, Placement }
 import ./rounds { Sample }
+import ./verdict { Verdict, Warnings }
 import ./witness { Witness }
 
 const usual = Settings { max_edits: 2, min_overlap: 30, top: 1, width: 60 }
@@ -15,11 +16,19 @@ fn from_1700(heights: List<Size>) -> Strip { Strip { first_number: 1700, heights
 // The outcome of a round that dated these rings from `first_year`, with so many missing rings.
 fn dated(heights: List<Size>, first_year: Int, missing: Size = 0) -> Outcome {
   edits = List.filled_by(missing, at => Edit { year: first_year + 10 + at, kind: :missing })
+  last_year = first_year + heights.size - 1 + missing
+  placement = Placement { first_year, edits }
+  date = Candidate { placement, last_year, overlap: heights.size, score: 375 }
+  warnings = Warnings {
+    another_reading: none,
+    shared_years: (first_year, last_year),
+    loose_ends: [],
+  }
+
   Outcome {
     sample: Sample.whole(Strip { first_number: 1, heights }),
     round: 1,
-    summary: "",
-    best: Placement { first_year, edits },
+    verdict: Verdict { finding: :dated(warnings), listed: [date], has_more_ties: false },
     witness: Witness { wood: heights, first_year, says: [] },
   }
 }

@@ -2,12 +2,12 @@
 // answers. The seeds are fixed, so a count only changes when the rules do.
 import random
 import ./placement { Pair }
-import ./report
 import ./rounds { Outcome }
-import ./search
 import ./slide { Side }
 import ./strip { Strip }
-import ./verdict
+import ./verdict { Settings }
+
+const usual = Settings { max_edits: 2, min_overlap: 30, top: 1, width: 60 }
 
 const trees = 200
 const master_years = 400
@@ -85,17 +85,14 @@ fn date_forest(tree: Tree) -> (Tally, Ends) {
     start = rng.below(master_years - sample_years)
     widths = grow(tree, climate[start..start + sample_years], edit rng)
 
-    pair = Pair(plot(widths, 4, 1), plot(climate, 5, 0))
-    ranked = verdict.candidates(pair, 2)
-    past_limit = search.best_past_limit(pair, ranked[0], 2)
-    gap = slide.possible_break(pair, ranked[0].placement)
-    if not verdict.doubts(ranked, 30, past_limit, gap).is_empty() {
+    reached = verdict.reach(Pair(plot(widths, 4, 1), plot(climate, 5, 0)), usual)
+    :dated(warnings) = reached.finding else {
       tally.undated += 1
       continue
     }
 
-    first_error = (ranked[0].placement.first_year - start).abs()
-    last_error = (ranked[0].last_year - (start + sample_years - 1)).abs()
+    first_error = (reached.best().placement.first_year - start).abs()
+    last_error = (reached.best().last_year - (start + sample_years - 1)).abs()
     error = max(first_error, last_error)
     if tree == :from_elsewhere or error > 1 {
       tally.wrong += 1
@@ -106,7 +103,7 @@ fn date_forest(tree: Tree) -> (Tally, Ends) {
     }
 
     for (side, years_off) in [(Side.older, first_error), (Side.newer, last_error)] {
-      is_warned = slide.loose_end(pair, ranked[0].placement, side) is not none
+      is_warned = warnings.loose_ends.any(loose => loose.side == side)
       if tree == :from_elsewhere or years_off > 0 {
         ends.off += 1
         if not is_warned { ends.off_unwarned += 1 }
@@ -226,7 +223,6 @@ fn Core.repeats_error_of(self, other: Core) -> Bool {
 
 // If the site isn't in the master, its trees share a climate that has nothing to do with that one.
 fn date_sites(tree: Tree, is_in_master: Bool) -> SiteTally {
-  settings = report.Settings { max_edits: 2, min_overlap: 30, top: 1, width: 60 }
   var rng = random.new(1), tally = SiteTally {}
   for _ in 0..sites {
     climate = List.filled_by(site_years, _ => noise(edit rng))
@@ -237,7 +233,7 @@ fn date_sites(tree: Tree, is_in_master: Bool) -> SiteTally {
       rounds.Sample.whole(plot(grow(tree, climate[start..start + sample_years], edit rng), 4, 1))
     })
 
-    outcomes = rounds.date_site(samples, master, settings).outcomes
+    outcomes = rounds.date_site(samples, master, usual).outcomes
     site = List.filled_by(cores, at => Core { outcome: outcomes[at], start: starts[at] })
     for core in site {
       tally.first_round.add(

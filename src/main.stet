@@ -5,11 +5,12 @@ import io
 import settings { load }
 import system
 import ./range
-import ./report { Count, Report }
+import ./report { Report }
 import ./rounds { Sample }
 import ./search { EditLimit }
 import ./site
 import ./strip { Role, Strip }
+import ./verdict { Count, Settings }
 
 // Dates a skeleton plot by sliding it along a master plot. A strip is typed as strokes on a
 // baseline that has one - for each ring, with a blank line between its rows. A master's baseline
@@ -129,7 +130,7 @@ fn read_strips(options: Options) -> (List<Sample>, Strip) {
 
 fn date_files(options: Options) -> Report {
   (samples, master) = read_strips(options)
-  settings = report.Settings {
+  settings = Settings {
     max_edits: options.edits,
     min_overlap: options.min_overlap,
     top: options.top,
@@ -163,7 +164,7 @@ fn explain(refusal: site.Refusal, options: Options) -> Text {
   }
 }
 
-spec fn Options.has_settings(self, settings: report.Settings) -> Bool {
+spec fn Options.has_settings(self, settings: Settings) -> Bool {
   settings.max_edits == @edits
     and settings.min_overlap == @min_overlap
     and settings.top == @top

@@ -1,21 +1,14 @@
-// Dates a sample, and words the answer.
+// Words the verdict on a sample.
 import unicode
 import ./drawing
 import ./leeway
 import ./placement { Edit, Pair, Placement }
 import ./search { Candidate }
-import ./slide { Piece, Side, Slide }
+import ./slide { Piece, Slide }
 import ./strip { Strip }
-import ./verdict { Doubt }
-
-pub type Count = Int where it >= 1, "has to be at least 1"
-
-pub data Settings { max_edits: search.EditLimit, min_overlap: Count, top: Count, width: Count }
+import ./verdict { Count, Doubt, Settings, Verdict, Warnings }
 
 pub data Report { is_dated: Bool, text: Text }
-
-// `listed` has the candidates in the ranking. If the sample is dated, the first is its date.
-pub data Summary { is_dated: Bool, listed: List<Candidate>, text: Text }
 
 // Whether none of README.md's five reasons to leave a sample undated applies.
 spec fn is_beyond_doubt(
@@ -134,35 +127,30 @@ pub fn crossdate(sample: Strip, master: Strip, settings: Settings) -> Report {
   }
 
   pair = Pair(sample, master)
-  summary = summarize(pair, sample, settings)
-  drawn = drawings(summary.listed, pair, sample, master, settings.width)
-  Report { is_dated: summary.is_dated, text: summary.text + drawn }
+  reached = verdict.reach(pair, settings)
+  drawn = drawings(reached.listed, pair, sample, master, settings.width)
+  text = headline(reached) + details(reached, sample, settings) + drawn
+  Report { is_dated: reached.is_dated(), text }
 }
 
-// The verdict and the ranking, which are all of a report but its drawings.
-pub fn summarize(pair: Pair, sample: Strip, settings: Settings) -> Summary {
-  ranked = verdict.candidates(pair, settings.max_edits)
-  past_limit = search.best_past_limit(pair, ranked[0], settings.max_edits)
-  gap = slide.possible_break(pair, ranked[0].placement)
-  doubts = verdict.doubts(ranked, settings.min_overlap, past_limit, gap)
+// A report's first line.
+pub fn headline(reached: Verdict) -> Text {
+  if reached.is_dated() { date_line(reached.best()) } else { "Undated.\n" }
+}
 
-  // A near tie is always shown. The one extra candidate tells whether the list cuts others off.
-  room = min(if doubts.has(:near_tie) { max(settings.top, 2) } else { settings.top }, ranked.size)
-  shortlist = verdict.shortlist(ranked, room + 1)
-  listed = shortlist.first_items(room)
-
-  var text = if doubts.is_empty() {
-    dated(pair, listed[0], sample, settings.max_edits)
-  } else {
-    undated(doubts, listed, sample, settings)
+// The warnings or the reasons, and then the ranking. They go between the headline and the drawings.
+pub fn details(reached: Verdict, sample: Strip, settings: Settings) -> Text {
+  var text = match reached.finding {
+    :dated(warnings) => warning_lines(warnings, reached.best(), sample)
+    :undated(doubts) => reason_lines(doubts, reached.listed, sample, settings)
   }
 
-  text.add("\n{ranking(listed)}")
-  if shortlist.get(room) is some(next) and verdict.is_near_tie(listed[0], next) {
+  text.add("\n{ranking(reached.listed)}")
+  if reached.has_more_ties {
     text.add("There are more near ties than these. Raise --top to list them.\n")
   }
 
-  Summary { is_dated: doubts.is_empty(), listed, text }
+  text
 }
 
 // The legend, and a section for each candidate.
@@ -221,25 +209,22 @@ fn date_line(best: Candidate) -> Text {
   text
 }
 
-fn dated(pair: Pair, best: Candidate, sample: Strip, max_edits: search.EditLimit) -> Text {
-  proved require best.is_accurate(pair)
-
-  claim result.starts_with(date_line(best))
-  claim tells_of_close_readings(result, pair, best, max_edits)
-  claim warns_of_loose_rings(result, pair, best.placement)
-
-  var text = date_line(best)
-  if verdict.another_reading(pair, best, max_edits) is some(other) { text.add(reading_line(other)) }
-
-  (first, last) = pair.shared_years(best.placement)
-  if first > best.placement.first_year { text.add(only_counted("before {first}")) }
-  if last < best.last_year { text.add(only_counted("after {last}")) }
-  for side in [Side.older, Side.newer] {
-    if slide.loose_end(pair, best.placement, side) is some(piece) {
-      text.add(not_pinned_down(piece, sample))
-    }
+fn warning_lines(warnings: Warnings, date: Candidate, sample: Strip) -> Text {
+  claim if warnings.another_reading is some(other) {
+    any reading_line(named) returned line { named == other and result.starts_with(line) }
   }
 
+  claim every loose in warnings.loose_ends {
+    any not_pinned_down(named, _) returned line { named == loose and result.contains(line) }
+  }
+
+  var text = ""
+  if warnings.another_reading is some(other) { text.add(reading_line(other)) }
+
+  (first, last) = warnings.shared_years
+  if first > date.placement.first_year { text.add(only_counted("before {first}")) }
+  if last < date.last_year { text.add(only_counted("after {last}")) }
+  for loose in warnings.loose_ends { text.add(not_pinned_down(loose, sample)) }
   text
 }
 
@@ -260,11 +245,9 @@ fn only_counted(years: Str) -> Text {
   "The rings {years} lie outside the master, so they're only counted.\n"
 }
 
-fn undated(doubts: [Doubt], listed: [Candidate], sample: Strip, settings: Settings) -> Text {
-  claim result.starts_with("Undated.\n")
-
+fn reason_lines(doubts: [Doubt], listed: [Candidate], sample: Strip, settings: Settings) -> Text {
   best = listed[0]
-  var text = "Undated.\n"
+  var text = ""
   for doubt in doubts {
     text.add(match doubt {
       :short_overlap => {

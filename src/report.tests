@@ -316,16 +316,20 @@ test "all the dates in a verdict follow from the missing and doubled rings that 
   }
 }
 
-test "a summary is the report, up to the blank line above its legend" (seed: u16, top: Top) {
+test "the headline and the details are the report, up to the blank line above its legend" (
+  seed: u16,
+  top: Top,
+) {
   set_time_limit(120s)
   (rings, years) = cut_sample(seed)
   sample = Strip { first_number: 1, heights: rings }
   master = Strip { first_number: 1700, heights: years }
   settings = Settings { ..usual, top }
-  summary = summarize(Pair(sample, master), sample, settings)
+  reached = verdict.reach(Pair(sample, master), settings)
   report = crossdate(sample, master, settings)
-  expect summary.is_dated == report.is_dated
-  expect summary.text == report.text.cut_text("\nThe sample is above").0
+  expect reached.is_dated() == report.is_dated
+  expect headline(reached) + details(reached, sample, settings)
+    == report.text.cut_text("\nThe sample is above").0
 }
 
 // Cuts 60 years from a master of 80, and moves a short stretch of them by one year.

@@ -1,10 +1,10 @@
 // Dates a site's samples in rounds, each against the master that the rounds before it built.
 import parallel
 import ./chronology
-import ./placement { Pair, Placement }
-import ./report { Settings }
+import ./placement { Pair }
+import ./report
 import ./strip { Strip }
-import ./verdict
+import ./verdict { Settings, Verdict }
 import ./witness { Witness, Wood }
 
 part proofs/rounds
@@ -15,9 +15,8 @@ pub data Sample { rings: Strip, wood: Wood, start: Size }
 
 pub fn Sample.whole(rings: Strip) -> Sample { Sample { rings, wood: rings.heights, start: 0 } }
 
-// How a sample did in the latest round that tried it. If that round dated it, `best` is its date,
-// and it has a witness.
-pub data Outcome { sample: Sample, round: Int, summary: Text, best: Placement, witness: Witness? }
+// How a sample did in the latest round that tried it. If that round dated it, it has a witness.
+pub data Outcome { sample: Sample, round: Int, verdict: Verdict, witness: Witness? }
 
 pub fn Outcome.is_dated(self) -> Bool { @witness is not none }
 
@@ -138,19 +137,18 @@ fn attempt(sample: Sample, master: Strip, round: Int, settings: Settings) -> Out
     result.is_dated() == alone.is_dated
   }
 
-  claim result.best
-    == verdict.candidates(Pair(sample.rings, master), settings.max_edits)[0].placement
+  claim result.verdict.best()
+    == verdict.candidates(Pair(sample.rings, master), settings.max_edits)[0]
   claim result.sample == sample and result.round == round and result.keeps_its_wood()
 
   pair = Pair(sample.rings, master)
-  summary = report.summarize(pair, sample.rings, settings)
-  best = summary.listed[0].placement
+  reached = verdict.reach(pair, settings)
+  best = reached.best().placement
   Outcome {
     sample,
     round,
-    summary: summary.text,
-    best,
-    witness: if summary.is_dated { Witness(sample.wood, pair, best) } else { none },
+    verdict: reached,
+    witness: if reached.is_dated() { Witness(sample.wood, pair, best) } else { none },
   }
 }
 

@@ -42,14 +42,18 @@ fn mark(edit rng: random.Rng) -> Size { max(rng.below(9) - 4, 0) }
 // The model works as a person would. It runs each sample alone, and reads the words of its verdict.
 data Told { round: Int, summary: Text }
 
+fn Outcome.summary(self, settings: Settings = usual) -> Text {
+  report.headline(@verdict) + report.details(@verdict, @sample.rings, settings)
+}
+
 fn numbers_in(line: Str) -> List<Int> {
   line.words().filter_map(word => word.trim_chars(ascii_set(",.")).to_int())
 }
 
 data Say { year: Int, strength: Int, wood: Wood }
 
-fn model_says(verdict: Str, sample: Strip, wood: Wood, master: Strip) -> List<Say> {
-  lines = verdict.lines()
+fn model_says(summary: Str, sample: Strip, wood: Wood, master: Strip) -> List<Say> {
+  lines = summary.lines()
   loose = lines.filter(line => line.contains("pin down")).map(line => numbers_in(line))
   strengths = score.strengths(sample.heights)
   dates = numbers_in(lines[0])
@@ -122,8 +126,11 @@ test "a site is dated as the model dates it" (seed: u16, max_edits: FewEdits) {
   settings = Settings { ..usual, max_edits }
   site = date_site(samples, master, settings)
   (told, built) = model_site(samples, master, settings)
-  expect site.outcomes.map(outcome => Told { round: outcome.round, summary: outcome.summary })
-    == told
+  expect site.outcomes.map(outcome => Told {
+    round: outcome.round,
+    summary: outcome.summary(settings),
+  }) == told
+
   expect site.outcomes.map(outcome => outcome.is_dated())
     == told.map(one => one.summary.starts_with("Dated"))
   expect site.master == built
@@ -173,10 +180,11 @@ test "the generated sites have late dates, edits, pieces, undated samples and gr
   expect grew_both_ways
   expect late.any(outcome => outcome.round >= 3)
   expect late.any(outcome => outcome.witness?.says.has(none) == true)
-  expect late.any(outcome => outcome.summary.lines()[0].contains("missing"))
-  expect late.any(outcome => outcome.summary.lines()[0].contains("doubled"))
+  expect late.any(outcome => outcome.summary().lines()[0].contains("missing"))
+  expect late.any(outcome => outcome.summary().lines()[0].contains("doubled"))
   expect outcomes.any(outcome => {
-    outcome.sample.rings.heights != outcome.sample.wood and outcome.summary.contains("lie outside")
+    outcome.sample.rings.heights != outcome.sample.wood
+      and outcome.summary().contains("lie outside")
   })
 
   expect outcomes.any(outcome => not outcome.is_dated() and outcome.round >= 2)

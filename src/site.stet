@@ -3,11 +3,11 @@ import parallel
 import ./conflict
 import ./drawing
 import ./placement { Pair }
-import ./report { Report, Settings }
+import ./report { Report }
 import ./rounds { Outcome, Sample }
 import ./search { Candidate }
 import ./strip { Strip }
-import ./verdict
+import ./verdict { Settings }
 
 // Its positions are among the samples, with the master after them.
 pub type Refusal =
@@ -34,7 +34,7 @@ pub fn crossdate(names: [Text], samples: [Sample], master: Strip, settings: Sett
       rings = outcome.sample.rings
       if report.crossdate(rings, found.master, settings) returns alone and alone.is_dated {
         date = verdict.candidates(Pair(rings, found.master), settings.max_edits)[0]
-        date.placement.is_at_place_of(outcome.best)
+        date.placement.is_at_place_of(outcome.verdict.best().placement)
       }
     }
   }
@@ -66,7 +66,9 @@ pub fn crossdate(names: [Text], samples: [Sample], master: Strip, settings: Sett
 
   conflicts = parallel.map(site.outcomes, outcome => conflict.find(outcome, site.master, settings))
   var text = ""
-  for at, outcome in site.outcomes { text.add("{section(names[at], outcome, conflicts[at])}\n") }
+  for at, outcome in site.outcomes {
+    text.add("{section(names[at], outcome, conflicts[at], settings)}\n")
+  }
 
   dated = site.outcomes.count(outcome => outcome.is_dated())
   added = site.master.heights.size - master.heights.size
@@ -137,19 +139,22 @@ fn overlap(one: Sample, other: Sample) -> Bool {
   first < stop and one.wood == other.wood
 }
 
-// A sample's heading and summary, as comments. Any conflict goes straight after the date.
-fn section(name: Str, outcome: Outcome, other_date: Candidate?) -> Text {
-  // An LF would end the comment, and a strip with a bare CR is refused.
-  one_line = name.replace("\n", `\n`).replace("\r", `\r`)
-  var text = "# {one_line}, round {outcome.round}\n"
-  for at, line in outcome.summary.lines() {
-    text.add(if line.is_empty() { "#\n" } else { "# {line}\n" })
-    if at == 0 and other_date is some(date) {
-      text.add("# Conflict: the new master dates it {report.dates(date)}.\n")
-    }
+// A sample's heading, and its report without the drawings, as comments.
+fn section(name: Str, outcome: Outcome, other_date: Candidate?, settings: Settings) -> Text {
+  var text = report.headline(outcome.verdict)
+  if other_date is some(date) {
+    text.add("Conflict: the new master dates it {report.dates(date)}.\n")
   }
 
-  text
+  text.add(report.details(outcome.verdict, outcome.sample.rings, settings))
+
+  // An LF would end the comment, and a strip with a bare CR is refused.
+  one_line = name.replace("\n", `\n`).replace("\r", `\r`)
+  "# {one_line}, round {outcome.round}\n{as_comments(text)}"
+}
+
+fn as_comments(text: Str) -> Text {
+  text.lines().map(line => if line.is_empty() { "#\n" } else { "# {line}\n" }).join("")
 }
 
 fn read_back(text: Str) -> Strip? {

@@ -1,3 +1,6 @@
+import ./placement { Edit, Placement }
+import ./verdict { Verdict, Warnings }
+
 const usual = Settings { max_edits: 2, min_overlap: 30, top: 1, width: 60 }
 
 // Forty rings, which don't resemble themselves at any other offset.
@@ -67,7 +70,7 @@ test "the output reads back as the new master, with any name and at any width" (
   rings: Heights,
   years: Heights,
   first_number: i16,
-  width: report.Count,
+  width: verdict.Count,
 ) {
   samples = [sample(rings.map(height => Size(height)))]
   master = Strip { first_number, heights: years.map(height => Size(height)) }
@@ -104,21 +107,29 @@ test "a site of pieces is refused exactly when it has one of their rings twice" 
   expect is_refused == (Set.of(rings).size < rings.size)
 }
 
+fn forty_years_from(first_year: Int, score: Int, edits: List<Edit> = []) -> Candidate {
+  placement = Placement { first_year, edits }
+  Candidate { placement, last_year: first_year + 39, overlap: 40 - edits.size, score }
+}
+
 test "a conflict comes between the date and another reading of its years" {
-  date = placement.Placement { first_year: 1700 }
-  summary = "Dated: 1700 to 1739.\nAnother reading.\n"
-  outcome = Outcome { sample: sample(pattern), round: 2, summary, best: date, witness: none }
-  other = Candidate {
-    placement: placement.Placement { first_year: -39 },
-    last_year: 0,
-    overlap: 40,
-    score: 375,
+  edits: List<Edit> = [Edit { year: 1710, kind: :missing }, Edit { year: 1720, kind: :doubled }]
+  warnings = Warnings {
+    another_reading: forty_years_from(1700, 370, edits),
+    shared_years: (1700, 1739),
+    loose_ends: [],
   }
 
-  expect section("a", outcome, other).lines() == [
+  listed: List<Candidate> = [forty_years_from(1700, 375)]
+  reached = Verdict { finding: :dated(warnings), listed, has_more_ties: false }
+  outcome = Outcome { sample: sample(pattern), round: 2, verdict: reached, witness: none }
+  expect section("a", outcome, forty_years_from(-39, 375), usual).lines() == [
     "# a, round 2",
     "# Dated: 1700 to 1739.",
     "# Conflict: the new master dates it -39 to 0.",
-    "# Another reading.",
+    "# Another reading of these years scores 370, supposing 1710 missing, 1720 doubled.",
+    "#",
+    "# Rank  First  Last  Score  Overlap  Supposing",
+    "#    1   1700  1739    375       40  -",
   ]
 }

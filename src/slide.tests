@@ -1,8 +1,9 @@
 import random
 import ./placement { Edit }
 import ./reader
-import ./report { Settings }
+import ./report
 import ./strip { Strip }
+import ./verdict { Settings }
 
 // The master starts in the year 0.
 fn break_in(

@@ -1,7 +1,8 @@
 // Decides whether the best candidate can be given as a date, and which others are worth a look.
+// report.stet puts that in words.
 import ./placement { Pair, Placement }
 import ./search { Candidate, EditLimit }
-import ./slide { Slide }
+import ./slide { Piece, Side, Slide }
 
 // About five matched marks of average strength, with nothing against them.
 pub const min_score = 150
@@ -14,12 +15,65 @@ pub const min_lead = 20
 // Chance matches score more on longer and busier strips, so a fixed lead wouldn't be enough.
 const rival_percent = 60
 
+pub type Count = Int where it >= 1, "has to be at least 1"
+
+pub data Settings { max_edits: EditLimit, min_overlap: Count, top: Count, width: Count }
+
 pub type Doubt =
   | short_overlap
   | weak_match
   | near_tie
   | too_few_edits(Candidate)  // the best one that has more edits than are allowed
   | possible_break(Slide)
+
+// What a date leaves open.
+pub data Warnings {
+  another_reading: Candidate?,
+  shared_years: (Int, Int),  // the rings before the first and after the last are only counted
+  loose_ends: List<Piece>,
+}
+
+pub type Finding = dated(Warnings) | undated(List<Doubt>)
+
+pub data Verdict {
+  finding: Finding,
+  listed: List<Candidate>,  // the best first, and then its rival if there's a near tie
+  has_more_ties: Bool,      // whether a near tie didn't fit in the list
+}
+
+pub fn Verdict.is_dated(self) -> Bool { @finding is :dated(_) }
+
+// If the sample is dated, this is its date.
+pub fn Verdict.best(self) -> Candidate { @listed[0] }
+
+pub fn reach(pair: Pair, settings: Settings) -> Verdict {
+  ranked = candidates(pair, settings.max_edits)
+  best = ranked[0]
+  past_limit = search.best_past_limit(pair, best, settings.max_edits)
+  gap = slide.possible_break(pair, best.placement)
+  reasons = doubts(ranked, settings.min_overlap, past_limit, gap)
+  finding: Finding = if reasons.is_empty() {
+    :dated(warnings(pair, best, settings.max_edits))
+  } else {
+    :undated(reasons)
+  }
+
+  // A near tie is always shown. The one extra candidate tells whether the list cuts others off.
+  room = min(if reasons.has(:near_tie) { max(settings.top, 2) } else { settings.top }, ranked.size)
+  listed = shortlist(ranked, room + 1)
+  has_more_ties = listed.get(room) is some(next) and is_near_tie(best, next)
+  Verdict { finding, listed: listed.first_items(room), has_more_ties }
+}
+
+fn warnings(pair: Pair, date: Candidate, max_edits: EditLimit) -> Warnings {
+  proved require date.is_accurate(pair)
+
+  Warnings {
+    another_reading: another_reading(pair, date, max_edits),
+    shared_years: pair.shared_years(date.placement),
+    loose_ends: Side.all.filter_map(side => slide.loose_end(pair, date.placement, side)),
+  }
+}
 
 // A near tie, as README.md defines it.
 pub spec fn nearly_ties(best: Candidate, other: Candidate) -> Bool {
@@ -113,7 +167,7 @@ fn or_hidden_rival(candidate: Candidate, best: Candidate, rivals: [Candidate]) -
 
 // The ranking has just one candidate with the date's years. This finds the best reading of them
 // with another number of edits, if it's close.
-pub fn another_reading(pair: Pair, date: Candidate, max_edits: EditLimit) -> Candidate? {
+fn another_reading(pair: Pair, date: Candidate, max_edits: EditLimit) -> Candidate? {
   proved require date.is_accurate(pair)
 
   claim if result is some(found) {
@@ -139,7 +193,7 @@ pub fn another_reading(pair: Pair, date: Candidate, max_edits: EditLimit) -> Can
 // Returns the reasons to leave the sample undated. If there are none, `ranked[0]` is its date.
 // `past_limit` is the best candidate that has more edits than the user allowed, and `gap` is the
 // possible break in `ranked[0]`.
-pub fn doubts(
+fn doubts(
   ranked: [Candidate],
   min_overlap: Int,
   past_limit: Candidate?,
@@ -172,7 +226,7 @@ pub fn doubts(
   found
 }
 
-pub fn is_near_tie(best: Candidate, other: Candidate) -> Bool {
+fn is_near_tie(best: Candidate, other: Candidate) -> Bool {
   claim result == nearly_ties(best, other)
 
   is_too_close(best, other)
@@ -197,7 +251,7 @@ pub fn is_same_place(a: Placement, b: Placement) -> Bool {
 
 // Picks up to `size` candidates in order. Every good match has a crowd of variations with needless
 // edits, which would fill the list, so those are left out unless they're near ties with the best.
-pub fn shortlist(ranked: [Candidate], size: Size) -> List<Candidate> {
+fn shortlist(ranked: [Candidate], size: Size) -> List<Candidate> {
   claim result.size <= size and every candidate in result { ranked.has(candidate) }
   claim if size > 0 { result.first() == ranked.first() }
 
