@@ -5,7 +5,7 @@ import io
 import settings { load }
 import system
 import ./range
-import ./report { Report }
+import ./report
 import ./rounds { Sample }
 import ./search { EditLimit }
 import ./site
@@ -128,7 +128,9 @@ fn read_strips(options: Options) -> (List<Sample>, Strip) {
   (samples, read_master(options.master))
 }
 
-fn date_files(options: Options) -> Report {
+data Answer { output: List<u8>, exit_code: u8 }
+
+fn date_files(options: Options) -> Answer {
   (samples, master) = read_strips(options)
   settings = Settings {
     max_edits: options.edits,
@@ -137,11 +139,21 @@ fn date_files(options: Options) -> Report {
     width: options.width,
   }
 
-  if not options.site { return report.crossdate(samples[0].rings, master, settings) }
+  if not options.site {
+    alone = report.crossdate(samples[0].rings, master, settings)
+    exit_code = if alone.is_dated { exit_dated } else { exit_undated }
+    return Answer { output: alone.text.into_bytes(), exit_code }
+  }
 
   names: List<Text> = options.samples.map(file => "{file.text()}")
-  site.crossdate(names, samples, master, settings) catch refusal {
+  together = site.crossdate(names, samples, master, settings) catch refusal {
     fail BadInput { message: explain(refusal, options) }
+  }
+
+  // A site's headings have the names of its files, which needn't be UTF-8.
+  Answer {
+    output: system.raw_name_bytes(together.text),
+    exit_code: if together.passes { exit_dated } else { exit_undated },
   }
 }
 
@@ -196,7 +208,7 @@ fn main() -> u8 {
       (result == 0) == answer.is_dated and io.printed() == answer.text
     })
       or (any site.crossdate(_, _, _, _) returned answer {
-        (result == 0) == answer.is_dated and io.printed() == system.raw_name_bytes(answer.text)
+        (result == 0) == answer.passes and io.printed() == system.raw_name_bytes(answer.text)
       })
       or (result == 0
         and io.with_stdout returned _
@@ -246,7 +258,5 @@ fn main() -> u8 {
     return io.report(exit_bad_input, "crossdate: {system.unquoted_line(e.message)}")
   }
 
-  // A site's headings have the names of its files, which needn't be UTF-8.
-  output = if options.site { system.raw_name_bytes(answer.text) } else { answer.text.into_bytes() }
-  print(output, if answer.is_dated { exit_dated } else { exit_undated })
+  print(answer.output, answer.exit_code)
 }

@@ -3,7 +3,7 @@ import parallel
 import ./conflict
 import ./drawing
 import ./placement { Pair }
-import ./report { Report }
+import ./report
 import ./rounds { Outcome, Sample }
 import ./search { Candidate }
 import ./strip { Strip }
@@ -16,20 +16,27 @@ pub type Refusal =
   | cut_from_master(Size)
   | year_out_of_range(Int)  // no label could give it, so the output wouldn't read back
 
-// `names` has the name of each sample's file. The site is dated if every sample is, and none has a
-// conflict.
-pub fn crossdate(names: [Text], samples: [Sample], master: Strip, settings: Settings) -> Report {
+// A site passes if every sample is dated, and none has a conflict.
+pub data SiteReport { passes: Bool, text: Text }
+
+// `names` has the name of each sample's file.
+pub fn crossdate(
+  names: [Text],
+  samples: [Sample],
+  master: Strip,
+  settings: Settings,
+) -> SiteReport {
   require names.size == samples.size
 
   spec found = rounds.date_site(samples, master, settings)
   claim if succeeds {
-    result.is_dated == every outcome in found.outcomes {
+    result.passes == every outcome in found.outcomes {
       outcome.is_dated() and conflict.find(outcome, found.master, settings) is none
     }
   }
 
   // A site never passes if its new master would date one of its samples at another place.
-  claim if succeeds and result.is_dated {
+  claim if succeeds and result.passes {
     every outcome in found.outcomes {
       rings = outcome.sample.rings
       if report.crossdate(rings, found.master, settings) returns alone and alone.is_dated {
@@ -76,7 +83,7 @@ pub fn crossdate(names: [Text], samples: [Sample], master: Strip, settings: Sett
   text.add(drawing.draw_master(site.master, settings.width))
   if read_back(text) != site.master { panic("the output doesn't read back as the new master") }
 
-  Report { is_dated: dated == samples.size and conflicts.all(date => date is none), text }
+  SiteReport { passes: dated == samples.size and conflicts.all(date => date is none), text }
 }
 
 spec fn are_all_different(strips: [Strip]) -> Bool {

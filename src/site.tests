@@ -12,7 +12,7 @@ const pattern: List<Size> = [
 fn sample(heights: List<Size>) -> Sample { Sample.whole(Strip { first_number: 1, heights }) }
 
 // Two samples, which add two years at each end of a master of forty.
-fn grown_from(first_number: Int) -> Report {
+fn grown_from(first_number: Int) -> SiteReport {
   samples = [sample([1, 0] + pattern + [0, 1]), sample([2, 0] + pattern + [0, 2])]
   crossdate(["a", "b"], samples, Strip { first_number, heights: pattern }, usual)
 }
@@ -41,7 +41,7 @@ test "a sample's summary is a comment, and the totals come just above the master
 
 test "the years added at both ends are counted" {
   report = grown_from(1700)
-  expect report.is_dated
+  expect report.passes
   expect report.text.contains("\n\n# Samples dated: 2 of 2. Years added: 4.\n1698 --+")
 }
 
