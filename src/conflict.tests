@@ -1,5 +1,5 @@
 import ./placement { Edit, Placement }
-import ./rounds { Sample }
+import ./sample { Sample }
 import ./verdict { Verdict, Warnings }
 import ./witness { Witness }
 

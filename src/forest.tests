@@ -3,6 +3,7 @@
 import random
 import ./placement { Pair }
 import ./rounds { Outcome }
+import ./sample { Sample }
 import ./slide { Side }
 import ./strip { Strip }
 import ./verdict { Settings }
@@ -230,7 +231,7 @@ fn date_sites(tree: Tree, is_in_master: Bool) -> SiteTally {
     master = plot(recorded[years_before_master..], 5, years_before_master)
     starts = List.filled_by(cores, _ => rng.below(site_years - sample_years))
     samples = starts.map(start => {
-      rounds.Sample.whole(plot(grow(tree, climate[start..start + sample_years], edit rng), 4, 1))
+      Sample.whole(plot(grow(tree, climate[start..start + sample_years], edit rng), 4, 1))
     })
 
     outcomes = rounds.date_site(samples, master, usual).outcomes

@@ -6,7 +6,7 @@ import settings { load }
 import system
 import ./range
 import ./report
-import ./rounds { Sample }
+import ./sample { Sample }
 import ./search { EditLimit }
 import ./site
 import ./strip { Role, Strip }
@@ -94,11 +94,9 @@ fn read_sample(argument: cli.FileOrDash, files: Map<Text, Path>) -> Sample {
     else fail BadInput { message: "{argument.text()}: only a named file can have a range" }
 
   whole = read_strip(path, name, :sample)
-  rings = wanted.cut(whole) catch misfit {
+  Sample.piece(whole, wanted) catch misfit {
     fail BadInput { message: "{argument.text()}: {misfit.message(whole)}" }
   }
-
-  Sample { rings, wood: whole.heights, start: rings.first_number - whole.first_number }
 }
 
 fn read_master(file: cli.FileOrDash) -> Strip {

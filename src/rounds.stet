@@ -3,17 +3,12 @@ import parallel
 import ./chronology
 import ./placement { Pair }
 import ./report
+import ./sample { Sample }
 import ./strip { Strip }
 import ./verdict { Settings, Verdict }
-import ./witness { Witness, Wood }
+import ./witness { Witness }
 
 part proofs/rounds
-
-// The rings to date, which may be just a piece of their wood. `start` is the place of the first one
-// in the wood, counted from 0.
-pub data Sample { rings: Strip, wood: Wood, start: Size }
-
-pub fn Sample.whole(rings: Strip) -> Sample { Sample { rings, wood: rings.heights, start: 0 } }
 
 // How a sample did in the latest round that tried it. If that round dated it, it has a witness.
 pub data Outcome { sample: Sample, round: Int, verdict: Verdict, witness: Witness? }

@@ -1,4 +1,5 @@
 import random
+import ./sample { Wood }
 import ./score
 
 const usual = Settings { max_edits: 2, min_overlap: 30, top: 2, width: 60 }

@@ -4,7 +4,8 @@ import ./conflict
 import ./drawing
 import ./placement { Pair }
 import ./report
-import ./rounds { Outcome, Sample }
+import ./rounds { Outcome }
+import ./sample { Sample, share_a_ring }
 import ./search { Candidate }
 import ./strip { Strip }
 import ./verdict { Settings }
@@ -62,7 +63,7 @@ pub fn crossdate(
   strips = samples.map(sample => sample.rings) + [master]
   if find_copy(strips) is some((first, second)) { fail Refusal.copied(first, second) }
   if find_overlap(samples) is some((first, second)) { fail Refusal.overlapping(first, second) }
-  if samples.find_where(sample => sample.wood == master.heights) is some(at) {
+  if samples.find_where(sample => sample.is_cut_from(master)) is some(at) {
     fail Refusal.cut_from_master(at)
   }
 
@@ -107,15 +108,6 @@ fn find_copy(strips: [Strip]) -> (Size, Size)? {
   none
 }
 
-// Whether a sample has the ring at this place in its wood.
-spec fn has_ring(sample: Sample, place: Int) -> Bool {
-  sample.start <= place < sample.start + sample.rings.heights.size
-}
-
-spec fn share_a_ring(one: Sample, other: Sample) -> Bool {
-  one.wood == other.wood and any place: Int { has_ring(one, place) and has_ring(other, place) }
-}
-
 spec fn have_no_ring_in_common(samples: [Sample]) -> Bool {
   every at, later in samples {
     every earlier in 0..at { not share_a_ring(samples[earlier], later) }
@@ -129,21 +121,12 @@ fn find_overlap(samples: [Sample]) -> (Size, Size)? {
   }
 
   for at, later in samples {
-    if samples[..at].find_where(other => overlap(other, later)) is some(earlier) {
+    if samples[..at].find_where(other => other.overlaps(later)) is some(earlier) {
       return (earlier, at)
     }
   }
 
   none
-}
-
-fn overlap(one: Sample, other: Sample) -> Bool {
-  claim result == share_a_ring(one, other)
-
-  first = max(one.start, other.start)
-  stop = min(one.start + one.rings.heights.size, other.start + other.rings.heights.size)
-  prove if first < stop { has_ring(one, first) and has_ring(other, first) }
-  first < stop and one.wood == other.wood
 }
 
 // A sample's heading, and its report without the drawings, as comments.

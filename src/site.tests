@@ -9,16 +9,16 @@ const pattern: List<Size> = [
   0, 0, 1, 2, 0, 0, 0, 3, 0, 0, 0, 0, 0, 2, 0, 1, 0, 0, 0, 3,
 ]
 
-fn sample(heights: List<Size>) -> Sample { Sample.whole(Strip { first_number: 1, heights }) }
+fn whole(heights: List<Size>) -> Sample { Sample.whole(Strip { first_number: 1, heights }) }
 
 // Two samples, which add two years at each end of a master of forty.
 fn grown_from(first_number: Int) -> SiteReport {
-  samples = [sample([1, 0] + pattern + [0, 1]), sample([2, 0] + pattern + [0, 2])]
+  samples = [whole([1, 0] + pattern + [0, 1]), whole([2, 0] + pattern + [0, 2])]
   crossdate(["a", "b"], samples, Strip { first_number, heights: pattern }, usual)
 }
 
 fn one_ring_named(name: Text) -> Text {
-  crossdate([name], [sample([2])], Strip { first_number: 1700, heights: [1] }, usual).text
+  crossdate([name], [whole([2])], Strip { first_number: 1700, heights: [1] }, usual).text
 }
 
 test "a sample's summary is a comment, and the totals come just above the master" {
@@ -58,7 +58,7 @@ test "a master may grow to the first and last years that a label can give, and n
 }
 
 test "strips that differ by one empty ring, or only in their scale, aren't copies" {
-  samples = [sample([1, 2]), sample([1, 2, 0]), sample([0, 1, 2]), sample([2, 4])]
+  samples = [whole([1, 2]), whole([1, 2, 0]), whole([0, 1, 2]), whole([2, 4])]
   expect find_copy(samples.map(one => one.rings)) is none
 }
 
@@ -72,7 +72,7 @@ test "the output reads back as the new master, with any name and at any width" (
   first_number: i16,
   width: verdict.Count,
 ) {
-  samples = [sample(rings.map(height => Size(height)))]
+  samples = [whole(rings.map(height => Size(height)))]
   master = Strip { first_number, heights: years.map(height => Size(height)) }
   settings = Settings { ..usual, width }
   if rings == years {
@@ -122,7 +122,7 @@ test "a conflict comes between the date and another reading of its years" {
 
   listed: List<Candidate> = [forty_years_from(1700, 375)]
   reached = Verdict { finding: :dated(warnings), listed, has_more_ties: false }
-  outcome = Outcome { sample: sample(pattern), round: 2, verdict: reached, witness: none }
+  outcome = Outcome { sample: whole(pattern), round: 2, verdict: reached, witness: none }
   expect section("a", outcome, forty_years_from(-39, 375), usual).lines() == [
     "# a, round 2",
     "# Dated: 1700 to 1739.",

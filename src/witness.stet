@@ -1,10 +1,7 @@
 // What a dated sample has to say about each year, when a site's master is built.
 import ./placement { Pair, Placement, is_edited, rings_before }
+import ./sample { Wood }
 import ./slide { Piece }
-
-// The heights of the whole strip that a sample was cut from, or its own if it wasn't cut. Unlike a
-// file's name, they're the same for every path to the file, and for a copy of it.
-pub type Wood = List<Size>
 
 // `says` has the sample's strength in each year from its first, or none where it has no say.
 pub data Witness { wood: Wood, first_year: Int, says: List<Size?> }
