@@ -1,7 +1,6 @@
 import ./placement { Edit, Placement }
 import ./sample { Sample }
 import ./verdict { Verdict, Warnings }
-import ./witness { Witness }
 
 const usual = Settings { max_edits: 2, min_overlap: 30, top: 1, width: 60 }
 
@@ -29,7 +28,7 @@ fn dated(heights: List<Size>, first_year: Int, missing: Size = 0) -> Outcome {
     sample: Sample.whole(Strip { first_number: 1, heights }),
     round: 1,
     verdict: Verdict { finding: :dated(warnings), listed: [date], has_more_ties: false },
-    witness: Witness { wood: heights, first_year, says: [] },
+    says: [],
   }
 }
 
@@ -53,5 +52,7 @@ test "there's no conflict if the new master leaves the sample undated" {
 }
 
 test "an undated sample has no conflict" {
-  expect find(Outcome { ..dated(pattern, 1900), witness: none }, from_1700(pattern), usual) is none
+  var outcome = dated(pattern, 1900)
+  outcome.verdict.finding = :undated([:weak_match])
+  expect find(outcome, from_1700(pattern), usual) is none
 }

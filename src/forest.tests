@@ -200,9 +200,10 @@ data Core { outcome: Outcome, start: Int }
 
 // How many years too late its first and last rings are dated.
 fn Core.errors(self) -> (Int, Int)? {
-  witness = try @outcome.witness
-  first_error = witness.first_year - @start
-  (first_error, first_error + witness.says.size - sample_years)
+  if not @outcome.is_dated() { return none }
+
+  date = @outcome.verdict.best()
+  (date.placement.first_year - @start, date.last_year - (@start + sample_years - 1))
 }
 
 fn Tally.add(edit self, errors: (Int, Int)?, is_in_master: Bool) {

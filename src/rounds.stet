@@ -10,17 +10,26 @@ import ./witness { Witness }
 
 part proofs/rounds
 
-// How a sample did in the latest round that tried it. If that round dated it, it has a witness.
-pub data Outcome { sample: Sample, round: Int, verdict: Verdict, witness: Witness? }
+// How a sample did in the latest round that tried it. It has no says unless that round dated it.
+pub data Outcome { sample: Sample, round: Int, verdict: Verdict, says: List<Size?> }
 
-pub fn Outcome.is_dated(self) -> Bool { @witness is not none }
+pub fn Outcome.is_dated(self) -> Bool { @verdict.is_dated() }
 
-spec fn Outcome.has_say(self, year: Int) -> Bool {
-  @witness is some(witness) and witness.stated_say(year) is not none
+fn Outcome.witness(self) -> Witness? {
+  claim (result is not none) == @is_dated()
+  claim if result is some(found) {
+    found.wood == @sample.wood
+      and found.first_year == @verdict.best().placement.first_year
+      and found.says == @says
+  }
+
+  if not @is_dated() { return none }
+
+  Witness { wood: @sample.wood, first_year: @verdict.best().placement.first_year, says: @says }
 }
 
-spec fn Outcome.keeps_its_wood(self) -> Bool {
-  @witness is not some(witness) or witness.wood == @sample.wood
+spec fn Outcome.has_say(self, year: Int) -> Bool {
+  @witness() is some(found) and found.stated_say(year) is not none
 }
 
 spec fn adds_no_lone_year(built: Strip, master: Strip, outcomes: [Outcome]) -> Bool {
@@ -79,7 +88,6 @@ pub fn date_site(samples: [Sample], master: Strip, settings: Settings) -> Site {
   var round = 1, outcomes = first_round(samples, master, settings)
   while needs_another_round(outcomes, round) {
     invariant are_after_round(outcomes, round, samples, master, settings)
-    invariant every outcome in outcomes { outcome.keeps_its_wood() }
 
     round += 1
     outcomes = later_round(outcomes, master, round, settings)
@@ -94,11 +102,9 @@ fn needs_another_round(outcomes: [Outcome], round: Int) -> Bool {
 }
 
 fn new_master(master: Strip, outcomes: [Outcome]) -> Strip {
-  claim if (every outcome in outcomes { outcome.keeps_its_wood() }) {
-    adds_no_lone_year(result, master, outcomes)
-  }
+  claim adds_no_lone_year(result, master, outcomes)
 
-  witnesses = outcomes.filter_map(outcome => outcome.witness)
+  witnesses = outcomes.filter_map(outcome => outcome.witness())
   chronology.build(master, witnesses)
 }
 
@@ -134,17 +140,12 @@ fn attempt(sample: Sample, master: Strip, round: Int, settings: Settings) -> Out
 
   claim result.verdict.best()
     == verdict.candidates(Pair(sample.rings, master), settings.max_edits)[0]
-  claim result.sample == sample and result.round == round and result.keeps_its_wood()
+  claim result.sample == sample and result.round == round
 
   pair = Pair(sample.rings, master)
   reached = verdict.reach(pair, settings)
-  best = reached.best().placement
-  Outcome {
-    sample,
-    round,
-    verdict: reached,
-    witness: if reached.is_dated() { Witness(sample.wood, pair, best) } else { none },
-  }
+  says = if reached.is_dated() { witness.says(pair, reached.best().placement) } else { [] }
+  Outcome { sample, round, verdict: reached, says }
 }
 
 // An undated sample never changes the new master, wherever it comes.

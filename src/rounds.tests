@@ -180,7 +180,7 @@ test "the generated sites have late dates, edits, pieces, undated samples and gr
   late = outcomes.filter(outcome => outcome.is_dated() and outcome.round >= 2)
   expect grew_both_ways
   expect late.any(outcome => outcome.round >= 3)
-  expect late.any(outcome => outcome.witness?.says.has(none) == true)
+  expect late.any(outcome => outcome.says.has(none))
   expect late.any(outcome => outcome.summary().lines()[0].contains("missing"))
   expect late.any(outcome => outcome.summary().lines()[0].contains("doubled"))
   expect outcomes.any(outcome => {

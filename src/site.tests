@@ -122,7 +122,7 @@ test "a conflict comes between the date and another reading of its years" {
 
   listed: List<Candidate> = [forty_years_from(1700, 375)]
   reached = Verdict { finding: :dated(warnings), listed, has_more_ties: false }
-  outcome = Outcome { sample: whole(pattern), round: 2, verdict: reached, witness: none }
+  outcome = Outcome { sample: whole(pattern), round: 2, verdict: reached, says: [] }
   expect section("a", outcome, forty_years_from(-39, 375), usual).lines() == [
     "# a, round 2",
     "# Dated: 1700 to 1739.",

@@ -36,13 +36,12 @@ spec fn has_say(pair: Pair, date: Placement, year: Int) -> Bool {
       or not is_loose_ring(pair, date, rings_before(date.first_year, date.edits, year)))
 }
 
-// `pair` has the master of the round that dated the sample.
-pub fn Witness.new(wood: Wood, pair: Pair, date: Placement) -> Witness {
+// A sample's say in each of its years. `pair` has the master of the round that dated it.
+pub fn says(pair: Pair, date: Placement) -> List<Size?> {
   proved require date.is_orderly(pair.sample.size)
 
-  claim result.wood == wood and result.first_year == date.first_year
-  claim result.first_year + result.says.size - 1 == date.end(pair.sample.size)
-  claim every at, say in result.says {
+  claim date.first_year + result.size - 1 == date.end(pair.sample.size)
+  claim every at, say in result {
     year = date.first_year + at
     if has_say(pair, date, year) {
       say is some(strength)
@@ -54,11 +53,9 @@ pub fn Witness.new(wood: Wood, pair: Pair, date: Placement) -> Witness {
 
   first_pinned = slide.loose_end(pair, date, :older)?.rings else 0
   past_pinned = pair.sample.size - (slide.loose_end(pair, date, :newer)?.rings else 0)
-  says: List<Size?> = date.slots(pair.sample.size).map(slot => {
+  date.slots(pair.sample.size).map(slot => {
     is_pinned = first_pinned <= slot.first_ring < past_pinned
     is_outside = not pair.master_start <= slot.year <= pair.master_end()
     if slot.rings == 1 and (is_pinned or is_outside) { pair.sample[slot.first_ring] } else { none }
   })
-
-  Witness { wood, first_year: date.first_year, says }
 }

@@ -1,28 +1,28 @@
 import ./placement { Edit }
 
-fn says(sample: List<Size>, master: List<Size>, date: Placement) -> List<Size?> {
-  Witness(sample, Pair { sample, master, master_start: 1700 }, date).says
+fn says_on(sample: List<Size>, master: List<Size>, date: Placement) -> List<Size?> {
+  says(Pair { sample, master, master_start: 1700 }, date)
 }
 
 test "a pinned ring has its own strength as its say, even if its column is empty" {
-  expect says([9, 0, 0, 0, 12], [10, 0, 5, 0, 10], Placement { first_year: 1700 })
+  expect says_on([9, 0, 0, 0, 12], [10, 0, 5, 0, 10], Placement { first_year: 1700 })
     == [9, 0, 0, 0, 12]
 }
 
 test "a missing or doubled year has no say" {
   edits: List<Edit> = [Edit { year: 1702, kind: :missing }, Edit { year: 1704, kind: :doubled }]
   date = Placement { first_year: 1700, edits }
-  expect says([11, 0, 0, 5, 6, 0, 12], [10, 0, 0, 0, 0, 0, 10], date)
+  expect says_on([11, 0, 0, 5, 6, 0, 12], [10, 0, 0, 0, 0, 0, 10], date)
     == [11, 0, none, 0, none, 0, 12]
 }
 
 test "a loose ring has no say in a year of the master" {
-  expect says([0, 0, 10, 0, 12, 0], [0, 0, 10, 0, 10, 0], Placement { first_year: 1700 })
+  expect says_on([0, 0, 10, 0, 12, 0], [0, 0, 10, 0, 10, 0], Placement { first_year: 1700 })
     == [none, none, 10, 0, 12, none]
 }
 
 test "a loose ring has a say outside the master, from the very next year" {
-  expect says([7, 0, 0, 10, 0, 12, 0, 0, 8], [0, 10, 0, 10, 0], Placement { first_year: 1698 })
+  expect says_on([7, 0, 0, 10, 0, 12, 0, 0, 8], [0, 10, 0, 10, 0], Placement { first_year: 1698 })
     == [7, 0, none, 10, 0, 12, none, 0, 8]
 }
 

@@ -4,13 +4,13 @@ proof fn same_witnesses(a: [Outcome], b: [Outcome]) {
   require is_permutation(a, b)
 
   claim is_permutation(
-    a.filter_map(outcome => outcome.witness),
-    b.filter_map(outcome => outcome.witness),
+    a.filter_map(outcome => outcome.witness()),
+    b.filter_map(outcome => outcome.witness()),
   )
 
   prove every wanted: Witness {
-    a.filter_map(outcome => outcome.witness).count_of(wanted)
-      == b.filter_map(outcome => outcome.witness).count_of(wanted)
+    a.filter_map(outcome => outcome.witness()).count_of(wanted)
+      == b.filter_map(outcome => outcome.witness()).count_of(wanted)
   } by {
     // Each order has a witness as many times as there are outcomes that hold it.
     count_witness(a, wanted)
@@ -18,8 +18,8 @@ proof fn same_witnesses(a: [Outcome], b: [Outcome]) {
 }
 
 proof fn count_witness(outcomes: [Outcome], wanted: Witness) {
-  claim outcomes.filter_map(outcome => outcome.witness).count_of(wanted)
-    == outcomes.count(outcome => outcome.witness == wanted)
+  claim outcomes.filter_map(outcome => outcome.witness()).count_of(wanted)
+    == outcomes.count(outcome => outcome.witness() == wanted)
 
   if outcomes.size > 0 { count_witness(outcomes[..outcomes.size - 1], wanted) }
 }
@@ -35,8 +35,8 @@ proof fn same_master(master: Strip, a: [Outcome], b: [Outcome]) {
   if new_master(master, a) returns _ and new_master(master, b) returns _ {
     chronology.order_is_ignored(
       master,
-      a.filter_map(outcome => outcome.witness),
-      b.filter_map(outcome => outcome.witness),
+      a.filter_map(outcome => outcome.witness()),
+      b.filter_map(outcome => outcome.witness()),
     )
   }
 }
