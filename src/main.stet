@@ -5,6 +5,7 @@ import io
 import settings { load }
 import system
 import ./range
+import ./refusal { Refusal }
 import ./report
 import ./sample { Sample }
 import ./search { EditLimit }
@@ -155,7 +156,7 @@ fn date_files(options: Options) -> Answer {
   }
 }
 
-fn explain(refusal: site.Refusal, options: Options) -> Text {
+fn explain(refusal: Refusal, options: Options) -> Text {
   names: List<Text> = options.files().map(file => "{name_in_errors(file.text())}")
   master = name_in_errors(options.master.text())
   match refusal {

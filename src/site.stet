@@ -3,19 +3,13 @@ import parallel
 import ./conflict
 import ./drawing
 import ./placement { Pair }
+import ./refusal { are_all_different, have_no_ring_in_common }
 import ./report
 import ./rounds { Outcome }
-import ./sample { Sample, share_a_ring }
+import ./sample { Sample }
 import ./search { Candidate }
 import ./strip { Strip }
 import ./verdict { Settings }
-
-// Its positions are among the samples, with the master after them.
-pub type Refusal =
-  | copied(first: Size, second: Size)
-  | overlapping(first: Size, second: Size)
-  | cut_from_master(Size)
-  | year_out_of_range(Int)  // no label could give it, so the output wouldn't read back
 
 // A site passes if every sample is dated, and none has a conflict.
 pub data SiteReport { passes: Bool, text: Text }
@@ -60,18 +54,9 @@ pub fn crossdate(
     have_no_ring_in_common(samples) and every sample in samples { sample.wood != master.heights }
   }
 
-  strips = samples.map(sample => sample.rings) + [master]
-  if find_copy(strips) is some((first, second)) { fail Refusal.copied(first, second) }
-  if find_overlap(samples) is some((first, second)) { fail Refusal.overlapping(first, second) }
-  if samples.find_where(sample => sample.is_cut_from(master)) is some(at) {
-    fail Refusal.cut_from_master(at)
-  }
-
+  refusal.check_strips(samples, master)
   site = rounds.date_site(samples, master, settings)
-  for year in [site.master.first_number, site.master.first_number + site.master.heights.size - 1] {
-    if i32.of(year) is none { fail Refusal.year_out_of_range(year) }
-  }
-
+  refusal.check_years(site.master)
   conflicts = parallel.map(site.outcomes, outcome => conflict.find(outcome, site.master, settings))
   var text = ""
   for at, outcome in site.outcomes {
@@ -85,48 +70,6 @@ pub fn crossdate(
   if read_back(text) != site.master { panic("the output doesn't read back as the new master") }
 
   SiteReport { passes: dated == samples.size and conflicts.all(date => date is none), text }
-}
-
-spec fn are_all_different(strips: [Strip]) -> Bool {
-  every at, later in strips {
-    every earlier in 0..at { strips[earlier].heights != later.heights }
-  }
-}
-
-fn find_copy(strips: [Strip]) -> (Size, Size)? {
-  claim (result is none) == are_all_different(strips)
-  claim if result is some((first, second)) {
-    first < second < strips.size and strips[first].heights == strips[second].heights
-  }
-
-  for at, later in strips {
-    if strips[..at].find_where(other => other.heights == later.heights) is some(earlier) {
-      return (earlier, at)
-    }
-  }
-
-  none
-}
-
-spec fn have_no_ring_in_common(samples: [Sample]) -> Bool {
-  every at, later in samples {
-    every earlier in 0..at { not share_a_ring(samples[earlier], later) }
-  }
-}
-
-fn find_overlap(samples: [Sample]) -> (Size, Size)? {
-  claim (result is none) == have_no_ring_in_common(samples)
-  claim if result is some((first, second)) {
-    first < second < samples.size and share_a_ring(samples[first], samples[second])
-  }
-
-  for at, later in samples {
-    if samples[..at].find_where(other => other.overlaps(later)) is some(earlier) {
-      return (earlier, at)
-    }
-  }
-
-  none
 }
 
 // A sample's heading, and its report without the drawings, as comments.

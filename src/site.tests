@@ -57,11 +57,6 @@ test "a master may grow to the first and last years that a label can give, and n
   expect grown_from(2147483607) fails :year_out_of_range(2147483648)
 }
 
-test "strips that differ by one empty ring, or only in their scale, aren't copies" {
-  samples = [whole([1, 2]), whole([1, 2, 0]), whole([0, 1, 2]), whole([2, 4])]
-  expect find_copy(samples.map(one => one.rings)) is none
-}
-
 type Height = Int where 0 <= it <= 9
 type Heights = List<Height> where 1 <= it.size <= 20
 
