@@ -1,13 +1,12 @@
-// Dates a whole site, and words the answer so that it's a master for later runs.
+// Takes a whole site through its steps: refusals, rounds, conflicts and output.
 import parallel
 import ./conflict
-import ./drawing
 import ./placement { Pair }
 import ./refusal { are_all_different, have_no_ring_in_common }
 import ./report
-import ./rounds { Outcome }
+import ./rounds
 import ./sample { Sample }
-import ./search { Candidate }
+import ./site_output { read_back }
 import ./strip { Strip }
 import ./verdict { Settings }
 
@@ -58,38 +57,9 @@ pub fn crossdate(
   site = rounds.date_site(samples, master, settings)
   refusal.check_years(site.master)
   conflicts = parallel.map(site.outcomes, outcome => conflict.find(outcome, site.master, settings))
-  var text = ""
-  for at, outcome in site.outcomes {
-    text.add("{section(names[at], outcome, conflicts[at], settings)}\n")
+  SiteReport {
+    passes: site.outcomes.all(outcome => outcome.is_dated())
+      and conflicts.all(date => date is none),
+    text: site_output.write(names, site, conflicts, master, settings),
   }
-
-  dated = site.outcomes.count(outcome => outcome.is_dated())
-  added = site.master.heights.size - master.heights.size
-  text.add("# Samples dated: {dated} of {samples.size}. Years added: {added}.\n")
-  text.add(drawing.draw_master(site.master, settings.width))
-  if read_back(text) != site.master { panic("the output doesn't read back as the new master") }
-
-  SiteReport { passes: dated == samples.size and conflicts.all(date => date is none), text }
-}
-
-// A sample's heading, and its report without the drawings, as comments.
-fn section(name: Str, outcome: Outcome, other_date: Candidate?, settings: Settings) -> Text {
-  var text = report.headline(outcome.verdict)
-  if other_date is some(date) {
-    text.add("Conflict: the new master dates it {report.dates(date)}.\n")
-  }
-
-  text.add(report.details(outcome.verdict, outcome.sample.rings, settings))
-
-  // An LF would end the comment, and a strip with a bare CR is refused.
-  one_line = name.replace("\n", `\n`).replace("\r", `\r`)
-  "# {one_line}, round {outcome.round}\n{as_comments(text)}"
-}
-
-fn as_comments(text: Str) -> Text {
-  text.lines().map(line => if line.is_empty() { "#\n" } else { "# {line}\n" }).join("")
-}
-
-fn read_back(text: Str) -> Strip? {
-  strip.read(text, :master) catch _ { none }
 }
