@@ -1,14 +1,7 @@
+import ./fixtures { pattern, usual }
 import ./placement { Edit, Placement }
 import ./sample { Sample }
 import ./verdict { Verdict, Warnings }
-
-const usual = Settings { max_edits: 2, min_overlap: 30, top: 1, width: 60 }
-
-// Forty rings, which don't resemble themselves at any other offset.
-const pattern: List<Size> = [
-  2, 0, 0, 3, 1, 0, 0, 0, 0, 2, 0, 3, 0, 0, 0, 0, 0, 0, 3, 0,
-  0, 0, 1, 2, 0, 0, 0, 3, 0, 0, 0, 0, 0, 2, 0, 1, 0, 0, 0, 3,
-]
 
 fn from_1700(heights: List<Size>) -> Strip { Strip { first_number: 1700, heights } }
 

@@ -1,14 +1,13 @@
 // Grows trees whose true dates are known, to see whether the scoring and its limits give good
 // answers. The seeds are fixed, so a count only changes when the rules do.
 import random
+import ./fixtures { usual }
 import ./placement { Pair }
 import ./rounds { Outcome }
 import ./sample { Sample }
 import ./slide { Side }
 import ./strip { Strip }
-import ./verdict { Settings }
-
-const usual = Settings { max_edits: 2, min_overlap: 30, top: 1, width: 60 }
+import ./verdict
 
 const trees = 200
 const master_years = 400

@@ -1,15 +1,8 @@
 import random
+import ./fixtures { FewEdits, pattern, usual }
 import ./placement { EditKind }
 import ./reader { Seen }
 import ./score
-
-// Forty rings, which don't resemble themselves at any other offset.
-const pattern: List<Size> = [
-  2, 0, 0, 3, 1, 0, 0, 0, 0, 2, 0, 3, 0, 0, 0, 0, 0, 0, 3, 0,
-  0, 0, 1, 2, 0, 0, 0, 3, 0, 0, 0, 0, 0, 2, 0, 1, 0, 0, 0, 3,
-]
-
-const usual = Settings { max_edits: 2, min_overlap: 30, top: 3, width: 60 }
 
 fn answer(sample: List<Size>, master: List<Size>, settings: Settings = usual) -> Report {
   crossdate(
@@ -231,7 +224,6 @@ fn cut_sample(seed: u16) -> (List<Size>, List<Size>) {
   (rings, copy years[10..100])
 }
 
-type FewEdits = Int where 0 <= it <= 3
 type Top = Int where 1 <= it <= 4
 type Years = Int where 1 <= it <= 70
 

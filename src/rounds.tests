@@ -1,8 +1,7 @@
 import random
+import ./fixtures { FewEdits, usual }
 import ./sample { Wood }
 import ./score
-
-const usual = Settings { max_edits: 2, min_overlap: 30, top: 2, width: 60 }
 
 // Cuts up to six samples from 150 years, of which the master has the middle 50. A sample may have a
 // few wrong marks, lack a ring, have one too many, or come from somewhere else. Some sites also
@@ -119,12 +118,10 @@ fn model_site(samples: [Sample], given: Strip, settings: Settings) -> (List<Told
   (told, master)
 }
 
-type FewEdits = Int where 0 <= it <= 2
-
 test "a site is dated as the model dates it" (seed: u16, max_edits: FewEdits) {
   set_time_limit(120s)
   (samples, master) = cut_site(seed)
-  settings = Settings { ..usual, max_edits }
+  settings = Settings { ..usual, max_edits, top: 2 }
   site = date_site(samples, master, settings)
   (told, built) = model_site(samples, master, settings)
   expect site.outcomes.map(outcome => Told {

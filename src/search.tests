@@ -1,4 +1,5 @@
 import random
+import ./fixtures { FewEdits }
 
 const master: List<Size> = [0, 30, 0, 0, 20, 20, 0, 10, 0, 0, 0, 30, 0, 20, 0, 0, 30, 30, 0, 10]
 
@@ -93,7 +94,6 @@ table Mark | strength: Size {
 }
 
 type Marks = List<Mark> where 1 <= it.size <= 8
-type FewEdits = Int where 0 <= it <= 3
 
 fn marked(sample_marks: [Mark], master_marks: [Mark], master_start: Int) -> Pair {
   Pair {

@@ -1,10 +1,4 @@
-const usual = Settings { max_edits: 2, min_overlap: 30, top: 1, width: 60 }
-
-// Forty rings, which don't resemble themselves at any other offset.
-const pattern: List<Size> = [
-  2, 0, 0, 3, 1, 0, 0, 0, 0, 2, 0, 3, 0, 0, 0, 0, 0, 0, 3, 0,
-  0, 0, 1, 2, 0, 0, 0, 3, 0, 0, 0, 0, 0, 2, 0, 1, 0, 0, 0, 3,
-]
+import ./fixtures { pattern, usual }
 
 fn whole(heights: List<Size>) -> Sample { Sample.whole(Strip { first_number: 1, heights }) }
 

@@ -1,8 +1,7 @@
+import ./fixtures { usual }
 import ./placement { Edit, Placement }
 import ./sample { Sample }
 import ./verdict { Verdict, Warnings }
-
-const usual = Settings { max_edits: 2, min_overlap: 30, top: 1, width: 60 }
 
 fn forty_years_from(first_year: Int, score: Int, edits: List<Edit> = []) -> Candidate {
   placement = Placement { first_year, edits }

@@ -1,4 +1,5 @@
 import random
+import ./fixtures { FewEdits, usual }
 import ./placement { Edit }
 import ./reader
 import ./report
@@ -71,7 +72,7 @@ data Tried { is_older: Bool, first: Int, last: Int, shift: Int, gain: Int }
 
 // Returns a report's verdict, and every slide of its best candidate by up to 10 years.
 fn read_report(sample: Strip, master: Strip, max_edits: FewEdits) -> (List<Text>, List<Tried>) {
-  settings = Settings { max_edits, min_overlap: 30, top: 1, width: 60 }
+  settings = Settings { ..usual, max_edits, top: 1 }
   parts = report.crossdate(sample, master, settings).text.split_text("\nCandidate ").list()
   (heading, some(drawn)) = parts[1].cut_text("\n\n") else panic("no drawing")
   first_year = heading.words().list()[1].to_int() else panic("no first year")
@@ -139,8 +140,6 @@ fn cut_core(seed: u16, first_ring: Int, first_year: Int) -> (Strip, Strip) {
     Strip { first_number: first_year, heights: copy years[10..110] },
   )
 }
-
-type FewEdits = Int where 0 <= it <= 3
 
 test "a core is undated whenever a piece would gain 100 across a gap, and the best slide is named" (
   seed: u16,
