@@ -1,5 +1,5 @@
 import random
-import ./fixtures { FewEdits, pattern, usual }
+import ./fixtures { FewEdits, damage, pattern, usual }
 import ./placement { EditKind }
 import ./reader { Seen }
 import ./score
@@ -216,10 +216,7 @@ fn cut_sample(seed: u16) -> (List<Size>, List<Size>) {
   for _ in 0..110 { years.push(pattern[rng.below(pattern.size)]) }
   start = rng.below(50)
   var rings = copy years[start..start + 60]
-  for _ in 0..rng.below(4) {
-    at = rng.below(rings.size)
-    if rng.below(2) == 0 { _ = rings.remove(at) } else { rings.insert(at, rng.below(3)) }
-  }
+  for _ in 0..rng.below(4) { damage(edit rings, edit rng) }
 
   (rings, copy years[10..100])
 }

@@ -1,7 +1,18 @@
 import random
-import ./fixtures { FewEdits, usual }
+import ./fixtures { Fault, FewEdits, damage, usual }
 import ./sample { Wood }
 import ./score
+
+const site_faults: List<Fault> = [
+  :drop_a_ring,
+  :drop_a_ring,
+  :add_a_ring,
+  :add_a_ring,
+  :shuffle,
+  :no_fault,
+  :no_fault,
+  :no_fault,
+]
 
 // Cuts up to six samples from 150 years, of which the master has the middle 50. A sample may have a
 // few wrong marks, lack a ring, have one too many, or come from somewhere else. Some sites also
@@ -14,14 +25,7 @@ fn cut_site(seed: u16) -> (List<Sample>, Strip) {
     start = 10 + rng.below(70)
     var heights = copy years[start..start + 45 + rng.below(25)]
     for _ in 0..rng.below(6) { heights[rng.below(heights.size)] = mark(edit rng) }
-    at = rng.below(heights.size)
-    match rng.below(8) {
-      0 | 1 => _ = heights.remove(at)
-      2 | 3 => heights.insert(at, mark(edit rng))
-      4 => rng.shuffle(edit heights)
-      else => {}
-    }
-
+    damage(edit heights, edit rng, site_faults, mark)
     samples.push(Sample.whole(Strip { first_number: rng.below(100), heights }))
   }
 

@@ -1,5 +1,5 @@
 import random
-import ./fixtures { FewEdits, usual }
+import ./fixtures { FewEdits, damage, usual }
 import ./placement { Edit }
 import ./reader
 import ./report
@@ -130,10 +130,7 @@ fn cut_core(seed: u16, first_ring: Int, first_year: Int) -> (Strip, Strip) {
   lost = rng.below(13)
   gap = rng.below(rings.size - lost + 1)
   rings.remove_range(gap, gap + lost)
-  for _ in 0..rng.below(3) {
-    at = rng.below(rings.size)
-    if rng.below(2) == 0 { _ = rings.remove(at) } else { rings.insert(at, rng.below(3)) }
-  }
+  for _ in 0..rng.below(3) { damage(edit rings, edit rng) }
 
   (
     Strip { first_number: first_ring, heights: rings },
