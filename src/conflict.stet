@@ -22,6 +22,6 @@ pub fn find(outcome: Outcome, master: Strip, settings: Settings) -> Candidate? {
   if not outcome.is_dated() { return none }
 
   again = verdict.reach(Pair(outcome.sample.rings, master), settings)
-  has_moved = not verdict.is_same_place(again.best().placement, outcome.verdict.best().placement)
+  has_moved = not verdict.is_same_place(again.best(), outcome.verdict.best())
   if again.is_dated() and has_moved { again.best() } else { none }
 }

@@ -1,10 +1,10 @@
 // Between two marks, a missing or doubled ring fits about as well in one empty year as in another.
 // Someone who goes back to the wood needs to know how far to look.
 import ./placement { Pair, Placement }
-import ./verdict
+import ./score { min_lead }
 
 // Returns the earliest and latest years to which one edit can be moved, with the others left alone,
-// for a score that's still a near tie. Some of the years between them may fit worse.
+// for a loss of less than `min_lead`. Some of the years between them may fit worse.
 pub fn years_for_edit(pair: Pair, placement: Placement, index: Size) -> (Int, Int) {
   require index < placement.edits.size
 
@@ -15,7 +15,7 @@ pub fn years_for_edit(pair: Pair, placement: Placement, index: Size) -> (Int, In
   var earliest = placement.edits[index].year, latest = earliest
   for year in first + 1..last {
     if placement.edits.any(other => other.year == year) { continue }
-    if score - pair.score(moved(copy placement, index, year)) < verdict.min_lead {
+    if score - pair.score(moved(copy placement, index, year)) < min_lead {
       earliest = min(earliest, year)
       latest = max(latest, year)
     }

@@ -5,6 +5,10 @@ const average_strength = 10
 // What a missing or doubled ring costs. It's what two matched marks of average strength earn.
 pub const edit_penalty = 60
 
+// The marks only rule a reading out if another leads it by this much. It's well below the cost of
+// an edit, or any date would tie with itself plus a needless edit near one end.
+pub const min_lead = 20
+
 // Scales a strip's heights so that its average mark has a strength of about 10. Two people can then
 // type their strips at different scales, and one very tall stroke doesn't flatten all the others.
 pub fn strengths(heights: [Size]) -> List<Size> {

@@ -8,9 +8,6 @@ const min_break_gain = 100
 // The gaps that are tried, in years.
 const gaps: List<Int> = [2, 3, 4, 5, 6, 7, 8, 9, 10]
 
-// A piece is loose if a slide of one year gains this much, which is a loss of under 20 points.
-const min_loose_gain = -19
-
 pub type Side = older | newer
 
 // So many rings, counted from one end of the sample.
@@ -118,7 +115,9 @@ pub fn loose_end(pair: Pair, placement: Placement, side: Side) -> Piece? {
     }
   }
 
-  slides(pair, placement, side, [-1, 1], min_loose_gain).max_by(slide => slide.piece.rings)?.piece
+  // These are the slides that lose less than `min_lead`.
+  loose = slides(pair, placement, side, [-1, 1], min_gain: 1 - score.min_lead)
+  loose.max_by(slide => slide.piece.rings)?.piece
 }
 
 // Tries each piece on one side with each shift, and keeps the slides that gain at least `min_gain`.

@@ -1,15 +1,12 @@
 // Decides whether the best candidate can be given as a date, and which others are worth a look.
 // report.stet puts that in words.
 import ./placement { Pair, Placement }
+import ./score { min_lead }
 import ./search { Candidate, EditLimit }
 import ./slide { Piece, Side, Slide }
 
 // About five matched marks of average strength, with nothing against them.
 pub const min_score = 150
-
-// The best candidate has to lead every other by this much. It's well below the cost of an edit, or
-// any date would tie with itself plus a needless edit near one end.
-pub const min_lead = 20
 
 // A candidate at another place on the master is a near tie if it has this share of the best score.
 // Chance matches score more on longer and busier strips, so a fixed lead wouldn't be enough.
@@ -153,13 +150,13 @@ pub fn candidates(pair: Pair, max_edits: EditLimit) -> List<Candidate> {
 
 fn or_hidden_rival(candidate: Candidate, best: Candidate, rivals: [Candidate]) -> Candidate {
   claim result.has_dates_of(candidate) and (result == candidate or rivals.has(result))
-  claim if is_too_close(best, candidate) or not is_variation(best, candidate) {
+  claim if is_too_close(best, candidate) or not is_same_place(best, candidate) {
     result == candidate
   } else if rivals.any(rival => rival.has_dates_of(candidate)) {
     rivals.has(result)
   }
 
-  if is_too_close(best, candidate) or not is_variation(best, candidate) { return candidate }
+  if is_too_close(best, candidate) or not is_same_place(best, candidate) { return candidate }
 
   same_dates = rivals.filter(rival => rival.has_dates_of(candidate))
   same_dates.min_by(rival => rival.rank_key()) else candidate
@@ -230,27 +227,22 @@ fn is_near_tie(best: Candidate, other: Candidate) -> Bool {
   claim result == nearly_ties(best, other)
 
   is_too_close(best, other)
-    or (not is_variation(best, other) and 100 * other.score >= rival_percent * best.score)
+    or (not is_same_place(best, other) and 100 * other.score >= rival_percent * best.score)
 }
 
 fn is_too_close(best: Candidate, other: Candidate) -> Bool { best.score - other.score < min_lead }
 
-fn is_variation(a: Candidate, b: Candidate) -> Bool {
+// Whether two candidates start so near each other that their edits could bring them into step. They
+// may then owe their scores to the same marks, which doesn't make them rivals.
+pub fn is_same_place(a: Candidate, b: Candidate) -> Bool {
   claim result == a.placement.is_at_place_of(b.placement)
 
-  is_same_place(a.placement, b.placement)
+  edits = a.placement.edits.size + b.placement.edits.size
+  (a.placement.first_year - b.placement.first_year).abs() <= edits
 }
 
-// Whether two placements start so near each other that their edits could bring them into step. They
-// may then owe their scores to the same marks, which doesn't make them rivals.
-pub fn is_same_place(a: Placement, b: Placement) -> Bool {
-  claim result == a.is_at_place_of(b)
-
-  (a.first_year - b.first_year).abs() <= a.edits.size + b.edits.size
-}
-
-// Picks up to `size` candidates in order. Every good match has a crowd of variations with needless
-// edits, which would fill the list, so those are left out unless they're near ties with the best.
+// Picks up to `size` candidates in order. Every good match has a crowd at the same place, with
+// needless edits. Those would fill the list, so they're left out unless they're close to the best.
 fn shortlist(ranked: [Candidate], size: Size) -> List<Candidate> {
   claim result.size <= size and every candidate in result { ranked.has(candidate) }
   claim if size > 0 { result.first() == ranked.first() }
@@ -274,7 +266,7 @@ fn shortlist(ranked: [Candidate], size: Size) -> List<Candidate> {
 
     if listed.size == size { break }
     if is_too_close(ranked[0], candidate)
-        or not listed.any(better => is_variation(better, candidate)) {
+        or not listed.any(better => is_same_place(better, candidate)) {
       listed.push(candidate)
     }
   }

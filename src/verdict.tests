@@ -27,7 +27,7 @@ test "a rival at another place has to stay under 60% of the best score" {
   expect doubts([at_year(1700, 500), at_year(1698, 300, edits: 1)], 30, none, none) == [:near_tie]
 }
 
-test "a variation has to stay 20 points behind" {
+test "a candidate at the same place has to stay 20 points behind" {
   first_year = each(1699, 1700, 1701)
   expect doubts([at_year(1700, 500), at_year(first_year, 480, edits: 1)], 30, none, none).is_empty()
   expect doubts([at_year(1700, 500), at_year(first_year, 481, edits: 1)], 30, none, none)
@@ -51,7 +51,7 @@ test "every doubt is given" {
     == [:short_overlap, :weak_match, :near_tie, :too_few_edits(past_limit), :possible_break(gap)]
 }
 
-test "the shortlist leaves out variations, unless they're near ties" {
+test "the shortlist leaves out candidates at the same place, unless they're near ties" {
   ranked = [
     at_year(1700, 500),
     at_year(1700, 490, edits: 1),
