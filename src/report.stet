@@ -4,7 +4,7 @@ import ./drawing
 import ./leeway
 import ./placement { Edit, Pair, Placement }
 import ./search { Candidate }
-import ./slide { Piece, Slide }
+import ./slide { Segment, Slide }
 import ./strip { Strip }
 import ./verdict { Count, Doubt, Settings, Verdict, Warnings }
 
@@ -57,13 +57,13 @@ spec fn shows(text: Str, rank: Int, candidate: Candidate) -> Bool {
   }
 }
 
-// Whether each loose piece is within a loose one that the text warns of.
+// Whether each loose segment is within a loose one that the text warns of.
 spec fn warns_of_loose_rings(text: Str, pair: Pair, date: Placement) -> Bool {
-  every piece: Piece {
-    if slide.is_loose(pair, date, piece) {
+  every segment: Segment {
+    if slide.is_loose(pair, date, segment) {
       any not_pinned_down(named, _) returned line {
-        named.side == piece.side
-          and named.rings >= piece.rings
+        named.side == segment.side
+          and named.rings >= segment.rings
           and slide.is_loose(pair, date, named)
           and text.contains(line)
       }
@@ -107,7 +107,7 @@ pub fn crossdate(sample: Strip, master: Strip, settings: Settings) -> Report {
   claim if result.is_dated { is_safe_date(best.placement, strips, settings) }
   claim if result.is_dated { has_no_rival(best.placement, strips, settings.max_edits) }
 
-  // Nor one that leaves a piece of the sample years away from where it plainly fits.
+  // Nor one that leaves a segment of the sample years away from where it plainly fits.
   claim if result.is_dated { slide.is_unbroken(strips, best.placement) }
 
   // A date names every ring that the marks don't pin down to its year.
@@ -236,9 +236,9 @@ fn reading_line(other: Candidate) -> Text {
   "Another reading of these years scores {other.score}, supposing {supposed}.\n"
 }
 
-fn not_pinned_down(piece: Piece, sample: Strip) -> Text {
-  end = if piece.side == :older { "first" } else { "last" }
-  "The marks don't pin down {ring_numbers(piece, sample)}, so the {end} year could be off.\n"
+fn not_pinned_down(segment: Segment, sample: Strip) -> Text {
+  end = if segment.side == :older { "first" } else { "last" }
+  "The marks don't pin down {ring_numbers(segment, sample)}, so the {end} year could be off.\n"
 }
 
 fn only_counted(years: Str) -> Text {
@@ -279,14 +279,14 @@ fn too_few_edits(other: Candidate) -> Text {
 
 fn possible_break(gap: Slide, sample: Strip) -> Text {
   moved = if gap.shift < 0 { "{-gap.shift} years earlier" } else { "{gap.shift} years later" }
-  finding = "{ring_numbers(gap.piece, sample)} would gain {gap.gain} points {moved}"
+  finding = "{ring_numbers(gap.segment, sample)} would gain {gap.gain} points {moved}"
   "Possible break: {finding}. Date the pieces separately.\n"
 }
 
-fn ring_numbers(piece: Piece, sample: Strip) -> Text {
-  skipped = if piece.side == :older { 0 } else { sample.heights.size - piece.rings }
+fn ring_numbers(segment: Segment, sample: Strip) -> Text {
+  skipped = if segment.side == :older { 0 } else { sample.heights.size - segment.rings }
   first = sample.first_number + skipped
-  if piece.rings == 1 { "ring {first}" } else { "rings {first} to {first + piece.rings - 1}" }
+  if segment.rings == 1 { "ring {first}" } else { "rings {first} to {first + segment.rings - 1}" }
 }
 
 fn ranking(listed: [Candidate]) -> Text {

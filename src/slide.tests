@@ -17,7 +17,7 @@ fn break_in(
 }
 
 fn slid(side: Side, rings: Size, shift: Int, gain: Int) -> Slide {
-  Slide { piece: Piece { side, rings }, shift, gain }
+  Slide { segment: Segment { side, rings }, shift, gain }
 }
 
 test "a break has to gain 100" {
@@ -33,7 +33,7 @@ test "a break opens a gap of 2 to 10 years" {
   expect (break_in([25, 0], master, 13) == slid(:older, 1, shift, 100)) == (-10 <= shift <= -2)
 }
 
-test "equal gains go to the fewest years, then the fewest rings, then the older piece" {
+test "equal gains go to the fewest years, then the fewest rings, then the older segment" {
   expect break_in([25, 25], [25, 0, 0, 0, 0, 0, 25], 3) == slid(:newer, 1, 2, 100)
   expect break_in([0, 25, 25], [0, 25, 0, 0, 0, 0, 25, 0], 2) == slid(:newer, 1, 2, 100)
   expect break_in([25, 25], [25, 0, 0, 0, 0, 25], 2) == slid(:older, 1, -2, 100)
@@ -52,18 +52,18 @@ test "an end is loose if it could move a year either way for a loss of under 20"
   for (before, after, is_named) in [(19, 20, true), (20, 19, true), (20, 20, false)] {
     older = Pair { sample: [0, 90], master: [Size(before), 0, Size(after)], master_start: 0 }
     expect loose_end(older, Placement { first_year: 1 }, :older)
-      == if is_named { Piece { side: :older, rings: 1 } } else { none }
+      == if is_named { Segment { side: :older, rings: 1 } } else { none }
 
     newer = Pair { ..older, sample: [90, 0] }
     expect loose_end(newer, Placement { first_year: 0 }, :newer)
-      == if is_named { Piece { side: :newer, rings: 1 } } else { none }
+      == if is_named { Segment { side: :newer, rings: 1 } } else { none }
   }
 }
 
-test "the longest loose piece is named, and may be all but one ring" {
+test "the longest loose segment is named, and may be all but one ring" {
   blank = Pair { sample: [0, 0, 0, 0], master: [0, 0, 0, 0], master_start: 0 }
   side = each(Side.all)
-  expect loose_end(blank, Placement { first_year: 0 }, side) == Piece { side, rings: 3 }
+  expect loose_end(blank, Placement { first_year: 0 }, side) == Segment { side, rings: 3 }
 }
 
 // The model adds up every slide afresh, from the printed drawing. `first` and `last` are ring
@@ -84,10 +84,10 @@ fn read_report(sample: Strip, master: Strip, max_edits: FewEdits) -> (List<Text>
   var tried = List<Tried>()
   for cut in 1..rings.size {
     for is_older in [true, false] {
-      piece = if is_older { rings[..cut] } else { rings[cut..] }
+      segment = if is_older { rings[..cut] } else { rings[cut..] }
       for shift in -10..=10 {
         var gain = 0
-        for seen in piece {
+        for seen in segment {
           if seen.above == 'D' { continue }
           strength = ring_strengths[seen.ring - sample.first_number]
           at = seen.year - master.first_number
@@ -95,7 +95,7 @@ fn read_report(sample: Strip, master: Strip, max_edits: FewEdits) -> (List<Text>
           if year_strengths.get(at) is some(held) { gain -= score.points(strength, held) }
         }
 
-        (first, last) = (piece[0].ring, piece[piece.size - 1].ring)
+        (first, last) = (segment[0].ring, segment[segment.size - 1].ring)
         tried.push(Tried { is_older, first, last, shift, gain })
       }
     }
@@ -138,7 +138,7 @@ fn cut_core(seed: u16, first_ring: Int, first_year: Int) -> (Strip, Strip) {
   )
 }
 
-test "a core is undated whenever a piece would gain 100 across a gap, and the best slide is named" (
+test "a core is undated whenever a segment gains 100 across a gap, and the best slide is named" (
   seed: u16,
   first_ring: i8,
   first_year: i16,

@@ -3,7 +3,7 @@
 import ./placement { Pair, Placement }
 import ./score { min_lead }
 import ./search { Candidate, EditLimit }
-import ./slide { Piece, Side, Slide }
+import ./slide { Segment, Side, Slide }
 
 // About five matched marks of average strength, with nothing against them.
 pub const min_score = 150
@@ -27,7 +27,7 @@ pub type Doubt =
 pub data Warnings {
   another_reading: Candidate?,
   shared_years: (Int, Int),  // the rings before the first and after the last are only counted
-  loose_ends: List<Piece>,
+  loose_ends: List<Segment>,
 }
 
 pub type Finding = dated(Warnings) | undated(List<Doubt>)

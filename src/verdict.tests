@@ -1,5 +1,5 @@
 import ./placement { Edit, Placement }
-import ./slide { Piece }
+import ./slide { Segment }
 
 fn at_year(first_year: Int, score: Int, edits: Int = 0, overlap: Int = 50) -> Candidate {
   placement = Placement {
@@ -45,7 +45,7 @@ test "every doubt is given" {
   ranked = [at_year(1700, 0, overlap: 1), at_year(1800, 0)]
   expect doubts(ranked, 30, none, none) == [:short_overlap, :weak_match, :near_tie]
 
-  gap = Slide { piece: Piece { side: :newer, rings: 9 }, shift: 2, gain: 100 }
+  gap = Slide { segment: Segment { side: :newer, rings: 9 }, shift: 2, gain: 100 }
   past_limit = at_year(1700, 0, edits: 3)
   expect doubts(ranked, 30, past_limit, gap)
     == [:short_overlap, :weak_match, :near_tie, :too_few_edits(past_limit), :possible_break(gap)]

@@ -1,7 +1,7 @@
 // What a dated sample has to say about each year, when a site's master is built.
 import ./placement { Pair, Placement, is_edited, rings_before }
 import ./sample { Wood }
-import ./slide { Piece }
+import ./slide { Segment }
 
 // `says` has the sample's strength in each year from its first, or none where it has no say.
 pub data Witness { wood: Wood, first_year: Int, says: List<Size?> }
@@ -16,14 +16,14 @@ pub fn Witness.say(self, year: Int) -> Size? {
   try @says.get(year - @first_year)
 }
 
-// Whether a ring, counted from 0, is in a piece that the marks don't pin down.
+// Whether a ring, counted from 0, is in a segment that the marks don't pin down.
 spec fn is_loose_ring(pair: Pair, date: Placement, ring: Int) -> Bool {
-  any piece: Piece {
-    slide.is_loose(pair, date, piece)
-      and if piece.side == :older {
-        ring < piece.rings
+  any segment: Segment {
+    slide.is_loose(pair, date, segment)
+      and if segment.side == :older {
+        ring < segment.rings
       } else {
-        ring >= pair.sample.size - piece.rings
+        ring >= pair.sample.size - segment.rings
       }
   }
 }

@@ -18,7 +18,7 @@ test "a core that lost six rings at a break is undated" with scenarios {
   with_files(lost_six_rings, () => expect_summary(1, expected))
 }
 
-test "the older piece may gain just 100 points, across all of 10 years" with scenarios {
+test "the older segment may gain just 100 points, across all of 10 years" with scenarios {
   expected = """
     Undated.
     Possible break: rings 1 to 26 would gain 100 points 10 years earlier. Date the pieces separately.
@@ -29,7 +29,7 @@ test "the older piece may gain just 100 points, across all of 10 years" with sce
   with_files(gains_100, () => expect_summary(1, expected))
 }
 
-test "a piece that would gain 99 points is no break, but may be loose" with scenarios {
+test "a segment that would gain 99 points is no break, but may be loose" with scenarios {
   expected = """
     Dated: 1705 to 1784.
     The marks don't pin down rings 53 to 80, so the last year could be off.
