@@ -62,7 +62,6 @@ data Attempt { score: Int, edits: List<Edit> }
 // Edits are only supposed strictly inside the overlap, since only the years on both sides of one
 // can be evidence for it.
 pub fn rank(pair: Pair, max_edits: EditLimit) -> List<Candidate> {
-  claim every at in 1..result.size { result[at - 1].score >= result[at].score }
   claim is_in_order(result) and have_different_dates(result)
   claim every candidate in result {
     candidate.is_accurate(pair) and candidate.placement.edits.size <= max_edits
@@ -116,6 +115,8 @@ pub fn best_past_limit(pair: Pair, best: Candidate, max_edits: EditLimit) -> Can
     }
   }
 
+  // Two placements at the same place start no further apart than the edits that they have between
+  // them. `best` has up to `max_edits`, and the other has up to `max_edits + spare_edits`.
   var candidates = around(best, 2 * max_edits + spare_edits, pair, max_edits + spare_edits)
   candidates.retain(candidate => candidate.placement.edits.size > max_edits)
   candidates.min_by(candidate => candidate.rank_key())

@@ -123,6 +123,9 @@ pub fn candidates(pair: Pair, max_edits: EditLimit) -> List<Candidate> {
 
   ranked = search.rank(pair, max_edits)
   best = ranked[0]
+
+  // A rival is only hidden by a candidate with its dates that's at the best one's place. That
+  // candidate and the best have up to `max_edits` each, so they start at most twice that far apart.
   rivals =
     search.around(best, 2 * max_edits, pair, max_edits).filter(other => is_near_tie(best, other))
   listed = ranked.map(candidate => or_hidden_rival(candidate, best, rivals))
