@@ -1,16 +1,8 @@
 #!/bin/sh
 # Runs the built program, $PROGRAM, on the examples, and checks its output and exit codes.
 set -eu
+. "$(dirname "$0")/helpers.sh"
 examples=$(dirname "$0")/../examples
-
-# Runs the program, saves what it prints in the files out and err, and checks its exit code.
-run() {
-  wanted=$1
-  shift
-  code=0
-  "$PROGRAM" "$@" > out 2> err || code=$?
-  [ "$code" = "$wanted" ] || { echo "$*: exit code $code, not $wanted: $(cat err)"; exit 1; }
-}
 
 run 0 "$examples/beam.txt" "$examples/master.txt" --top 1
 diff - out <<'END'
@@ -45,7 +37,7 @@ Missing ring: 1779 falls between rings 37 and 38.
 END
 
 run 1 - "$examples/master.txt" < "$examples/splinter.txt"
-grep -q '^Short overlap' out
+expect_line out '^Short overlap'
 
 # README.md's site, and what a sample scores on a master that it helped build.
 cp "$examples"/site/*.txt .
@@ -54,7 +46,7 @@ sed -n '/^    # north.txt, round 1$/,/^The output is/p' "$examples/../README.md"
   sed '$d' | sed '$d; s/^    //' | diff - out
 mv out site.txt
 run 0 south.txt site.txt
-grep -q '^   1   1668  1749    578 ' out
+expect_line out '^   1   1668  1749    578 '
 
 # README.md's conflict.
 run 1 --site "$examples"/conflict/north.txt "$examples"/conflict/south.txt \
@@ -75,36 +67,27 @@ run 0 link:81..134 "$examples/broken/master.txt"
 run 0 "$examples/broken/core.txt:81..134" "$examples/broken/master.txt"
 
 run 2 lost.txt "$examples/master.txt"
-grep -q 'lost.txt: no such file' err
+expect_line err 'lost.txt: no such file'
 
 if [ -w /dev/full ]; then
-  code=0
-  "$PROGRAM" "$examples/beam.txt" "$examples/master.txt" > /dev/full 2> err || code=$?
-  [ "$code" = 3 ] || { echo "lost output: exit code $code, not 3"; exit 1; }
-fi
-
-if [ -w /dev/full ]; then
-  code=0
-  "$PROGRAM" --site "$examples/beam.txt" "$examples/master.txt" > /dev/full 2> err || code=$?
-  [ "$code" = 3 ] || { echo "a site's lost output: exit code $code, not 3"; exit 1; }
+  run_into /dev/full 3 "$examples/beam.txt" "$examples/master.txt"
+  run_into /dev/full 3 --site "$examples/beam.txt" "$examples/master.txt"
 fi
 
 # Help that can't be written is lost output too.
 for option in --help -h; do
   run 0 "$option"
-  [ "$(head -n 1 out)" = "usage: crossdate [options] SAMPLE... MASTER" ] || { cat out; exit 1; }
+  expect_first_line "usage: crossdate [options] SAMPLE... MASTER"
   [ -w /dev/full ] || continue
-  code=0
-  "$PROGRAM" "$option" > /dev/full 2> err || code=$?
-  [ "$code" = 3 ] || { echo "lost help: exit code $code, not 3"; exit 1; }
-  grep -q '^crossdate: the output is incomplete' err
+  run_into /dev/full 3 "$option"
+  expect_line err '^crossdate: the output is incomplete'
 done
 
 # A name that isn't UTF-8 is printed as it was given, where the file system allows one.
 name=$(printf 'G\366ttingen')
 if cp "$examples/beam.txt" "$name" 2> err; then
   run 0 --site "$name" "$examples/master.txt"
-  [ "$(head -n 1 out)" = "# $name, round 1" ] || { head -n 1 out; exit 1; }
+  expect_first_line "# $name, round 1"
   run 0 --site "$name:1..79" "$examples/master.txt"
-  [ "$(head -n 1 out)" = "# $name:1..79, round 1" ] || { head -n 1 out; exit 1; }
+  expect_first_line "# $name:1..79, round 1"
 fi
