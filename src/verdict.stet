@@ -65,6 +65,17 @@ pub fn reach(pair: Pair, settings: Settings) -> Verdict {
 fn warnings(pair: Pair, date: Candidate, max_edits: EditLimit) -> Warnings {
   proved require date.is_accurate(pair)
 
+  // Each loose segment is within a loose one that's named.
+  claim every segment: Segment {
+    if slide.is_loose(pair, date.placement, segment) {
+      any named in result.loose_ends {
+        named.side == segment.side
+          and named.rings >= segment.rings
+          and slide.is_loose(pair, date.placement, named)
+      }
+    }
+  }
+
   Warnings {
     another_reading: another_reading(pair, date, max_edits),
     shared_years: pair.shared_years(date.placement),
