@@ -9,7 +9,7 @@ import ./verdict { Settings }
 // Returns the date that a dated sample would get alone on `master`, if that's at another place.
 pub fn find(outcome: Outcome, master: Strip, settings: Settings) -> Candidate? {
   spec rings = outcome.sample.rings
-  spec given = outcome.verdict.best().placement
+  spec given = outcome.verdict.best.placement
   claim if report.crossdate(rings, master, settings) returns alone {
     date = verdict.candidates(Pair(rings, master), settings.max_edits)[0]
     if outcome.is_dated() and alone.is_dated and not date.placement.is_at_place_of(given) {
@@ -22,6 +22,6 @@ pub fn find(outcome: Outcome, master: Strip, settings: Settings) -> Candidate? {
   if not outcome.is_dated() { return none }
 
   again = verdict.reach(Pair(outcome.sample.rings, master), settings)
-  has_moved = not verdict.is_same_place(again.best(), outcome.verdict.best())
-  if again.is_dated() and has_moved { again.best() } else { none }
+  has_moved = not verdict.is_same_place(again.best, outcome.verdict.best)
+  if again.is_dated() and has_moved { again.best } else { none }
 }

@@ -20,7 +20,12 @@ fn dated(heights: List<Size>, first_year: Int, missing: Size = 0) -> Outcome {
   Outcome {
     sample: Sample.whole(Strip { first_number: 1, heights }),
     round: 1,
-    verdict: Verdict { finding: :dated(warnings), listed: [date], has_more_ties: false },
+    verdict: Verdict {
+      finding: :dated(warnings),
+      best: date,
+      runners_up: [],
+      has_more_ties: false,
+    },
     says: [],
   }
 }

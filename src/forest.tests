@@ -91,8 +91,8 @@ fn date_forest(tree: Tree) -> (Tally, Ends) {
       continue
     }
 
-    first_error = (reached.best().placement.first_year - start).abs()
-    last_error = (reached.best().last_year - (start + sample_years - 1)).abs()
+    first_error = (reached.best.placement.first_year - start).abs()
+    last_error = (reached.best.last_year - (start + sample_years - 1)).abs()
     error = max(first_error, last_error)
     if tree == :from_elsewhere or error > 1 {
       tally.wrong += 1
@@ -201,7 +201,7 @@ data Core { outcome: Outcome, start: Int }
 fn Core.errors(self) -> (Int, Int)? {
   if not @outcome.is_dated() { return none }
 
-  date = @outcome.verdict.best()
+  date = @outcome.verdict.best
   (date.placement.first_year - @start, date.last_year - (@start + sample_years - 1))
 }
 

@@ -128,24 +128,25 @@ pub fn crossdate(sample: Strip, master: Strip, settings: Settings) -> Report {
 
   pair = Pair(sample, master)
   reached = verdict.reach(pair, settings)
-  drawn = drawings(reached.listed, pair, sample, master, settings.width)
+  drawn = drawings(reached.listed(), pair, sample, master, settings.width)
   text = headline(reached) + details(reached, sample, settings) + drawn
   Report { is_dated: reached.is_dated(), text }
 }
 
 // A report's first line.
 pub fn headline(reached: Verdict) -> Text {
-  if reached.is_dated() { date_line(reached.best()) } else { "Undated.\n" }
+  if reached.is_dated() { date_line(reached.best) } else { "Undated.\n" }
 }
 
 // The warnings or the reasons, and then the ranking. They go between the headline and the drawings.
 pub fn details(reached: Verdict, sample: Strip, settings: Settings) -> Text {
+  listed = reached.listed()
   var text = match reached.finding {
-    :dated(warnings) => warning_lines(warnings, reached.best(), sample)
-    :undated(doubts) => reason_lines(doubts, reached.listed, sample, settings)
+    :dated(warnings) => warning_lines(warnings, reached.best, sample)
+    :undated(doubts) => reason_lines(doubts, listed, sample, settings)
   }
 
-  text.add("\n{ranking(reached.listed)}")
+  text.add("\n{ranking(listed)}")
   if reached.has_more_ties {
     text.add("There are more near ties than these. Raise --top to list them.\n")
   }

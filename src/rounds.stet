@@ -19,13 +19,13 @@ fn Outcome.witness(self) -> Witness? {
   claim (result is not none) == @is_dated()
   claim if result is some(found) {
     found.wood == @sample.wood
-      and found.first_year == @verdict.best().placement.first_year
+      and found.first_year == @verdict.best.placement.first_year
       and found.says == @says
   }
 
   if not @is_dated() { return none }
 
-  Witness { wood: @sample.wood, first_year: @verdict.best().placement.first_year, says: @says }
+  Witness { wood: @sample.wood, first_year: @verdict.best.placement.first_year, says: @says }
 }
 
 spec fn Outcome.has_say(self, year: Int) -> Bool {
@@ -138,13 +138,12 @@ fn attempt(sample: Sample, master: Strip, round: Int, settings: Settings) -> Out
     result.is_dated() == alone.is_dated
   }
 
-  claim result.verdict.best()
-    == verdict.candidates(Pair(sample.rings, master), settings.max_edits)[0]
+  claim result.verdict.best == verdict.candidates(Pair(sample.rings, master), settings.max_edits)[0]
   claim result.sample == sample and result.round == round
 
   pair = Pair(sample.rings, master)
   reached = verdict.reach(pair, settings)
-  says = if reached.is_dated() { witness.says(pair, reached.best().placement) } else { [] }
+  says = if reached.is_dated() { witness.says(pair, reached.best.placement) } else { [] }
   Outcome { sample, round, verdict: reached, says }
 }
 

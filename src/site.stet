@@ -35,7 +35,7 @@ pub fn crossdate(
       rings = outcome.sample.rings
       if report.crossdate(rings, found.master, settings) returns alone and alone.is_dated {
         date = verdict.candidates(Pair(rings, found.master), settings.max_edits)[0]
-        date.placement.is_at_place_of(outcome.verdict.best().placement)
+        date.placement.is_at_place_of(outcome.verdict.best.placement)
       }
     }
   }

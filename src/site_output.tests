@@ -16,8 +16,8 @@ test "a conflict comes between the date and another reading of its years" {
     loose_ends: [],
   }
 
-  listed: List<Candidate> = [forty_years_from(1700, 375)]
-  reached = Verdict { finding: :dated(warnings), listed, has_more_ties: false }
+  best = forty_years_from(1700, 375)
+  reached = Verdict { finding: :dated(warnings), best, runners_up: [], has_more_ties: false }
   sample = Sample.whole(Strip { first_number: 1, heights: List.filled(40, Size(1)) })
   outcome = Outcome { sample, round: 2, verdict: reached, says: [] }
   expect section("a", outcome, forty_years_from(-39, 375), usual).lines() == [

@@ -34,14 +34,14 @@ pub type Finding = dated(Warnings) | undated(List<Doubt>)
 
 pub data Verdict {
   finding: Finding,
-  listed: List<Candidate>,  // the best first, and then its rival if there's a near tie
-  has_more_ties: Bool,      // whether a near tie didn't fit in the list
+  best: Candidate,              // the date, if the sample is dated
+  runners_up: List<Candidate>,  // the rest of the list, from the best's rival if there's a near tie
+  has_more_ties: Bool,          // whether a near tie didn't fit in the list
 }
 
 pub fn Verdict.is_dated(self) -> Bool { @finding is :dated(_) }
 
-// If the sample is dated, this is its date.
-pub fn Verdict.best(self) -> Candidate { @listed[0] }
+pub fn Verdict.listed(self) -> List<Candidate> { [@best] + @runners_up }
 
 pub fn reach(pair: Pair, settings: Settings) -> Verdict {
   ranked = candidates(pair, settings.max_edits)
@@ -59,7 +59,7 @@ pub fn reach(pair: Pair, settings: Settings) -> Verdict {
   room = min(if reasons.has(:near_tie) { max(settings.top, 2) } else { settings.top }, ranked.size)
   listed = shortlist(ranked, room + 1)
   has_more_ties = listed.get(room) is some(next) and is_near_tie(best, next)
-  Verdict { finding, listed: listed.first_items(room), has_more_ties }
+  Verdict { finding, best, runners_up: listed.first_items(room)[1..], has_more_ties }
 }
 
 fn warnings(pair: Pair, date: Candidate, max_edits: EditLimit) -> Warnings {
