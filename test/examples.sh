@@ -2,64 +2,37 @@
 # Runs the built program, $PROGRAM, on the examples, and checks its output and exit codes.
 set -eu
 . "$(dirname "$0")/helpers.sh"
-examples=$(dirname "$0")/../examples
+project=$(dirname "$0")/..
+examples=$project/examples
 
-run 0 "$examples/beam.txt" "$examples/master.txt" --top 1
-diff - out <<'END'
-Dated: 1742 to 1821, supposing 1779 missing.
-The marks don't pin down rings 1 to 27, so the first year could be off.
-The marks don't pin down rings 76 to 79, so the last year could be off.
+# README.md's examples are its indented blocks that start with "$ ". Their commands are run in order,
+# as a reader would type them, and have to print just what's shown.
+awk '
+  /^[^ ]/ { is_example = 0; blanks = "" }
+  /^    \$ / { is_example = 1 }
+  is_example && /^$/ { blanks = blanks "\n"; next }
+  is_example { print blanks substr($0, 5); blanks = "" }
+' "$project/README.md" > shown
+[ "$(grep -c '^\$ .*crossdate' shown)" = 7 ] || { echo "README.md's examples have changed"; exit 1; }
+cp -R "$examples" examples
+ln -s "$PROGRAM" crossdate
+grep '^\$ ' shown | while IFS= read -r line; do
+  printf '%s\n' "$line"
+  eval "${line#$ }" < /dev/null || true
+done > typed
+diff shown typed
 
-Rank  First  Last  Score  Overlap  Supposing
-   1   1742  1821    225       79  1779 missing
-
-The sample is above, with its ring numbers, and the master is below, with its years.
-M missing ring   DD doubled ring   = the same year again   . outside the master
-
-Candidate 1: 1742 to 1821
-Missing ring: 1779 falls between rings 37 and 38.
-
-                                        |      |       |
-                                |       |      | |     |
-     |    |    |      |     |   |       |      | ||  | |      |
-   1 ---------+---------+---------+-------M--+---------+--------- 59
-1742 --------+---------+---------+---------+---------+---------+- 1801
-     ||        |       |        |       | |    | ||    |      |
-                       |        |       | |    | ||    |
-                                        | |    |       |
-                                          |    |       |
-
-                    |
-  60 +---------+--------- 79
-1802 --------+---------+- 1821
-                    |
-                    |
-END
-
-run 1 - "$examples/master.txt" < "$examples/splinter.txt"
+# The examples don't show their exit codes.
+run 0 examples/beam.txt examples/master.txt --top 1
+run 1 - examples/master.txt < examples/splinter.txt
 expect_line out '^Short overlap'
+(cd examples/conflict && run 1 --site north.txt south.txt post.txt master.txt)
 
 # README.md's site, and what a sample scores on a master that it helped build.
-cp "$examples"/site/*.txt .
-run 0 --site north.txt south.txt sill.txt master.txt --top 1
-sed -n '/^    # north.txt, round 1$/,/^The output is/p' "$examples/../README.md" |
-  sed '$d' | sed '$d; s/^    //' | diff - out
-mv out site.txt
+cp examples/site/*.txt .
+run_into site.txt 0 --site north.txt south.txt sill.txt master.txt --top 1
 run 0 south.txt site.txt
 expect_line out '^   1   1668  1749    578 '
-
-# README.md's conflict.
-run 1 --site "$examples"/conflict/north.txt "$examples"/conflict/south.txt \
-  "$examples"/conflict/post.txt "$examples"/conflict/master.txt
-grep -A 2 post.txt out | sed '1s|.*/|# |' > found
-sed -n '/^    # post.txt/,/^    # Conflict/s/^    //p' "$examples/../README.md" | diff - found
-
-# README.md's broken core: each command that it shows, with what that prints.
-sed -n '/^## Dating a piece$/,/^## Dating a whole/s/^    //p' "$examples/../README.md" | sed 1d > shown
-[ "$(grep -c '^\$ ' shown)" = 4 ]
-sed -n 's|^\$ \.\./\.\./crossdate|"$PROGRAM"|p' shown > commands
-(cd "$examples/broken" && sh 2> /dev/null) < commands > out
-grep -v '^\$ ' shown | diff - out
 
 # The limits allow the file before a range, wherever it is, and through a link.
 ln -s "$examples/broken/core.txt" link
