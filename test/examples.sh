@@ -13,7 +13,7 @@ awk '
   is_example && /^$/ { blanks = blanks "\n"; next }
   is_example { print blanks substr($0, 5); blanks = "" }
 ' "$project/README.md" > shown
-[ "$(grep -c '^\$ .*crossdate' shown)" = 7 ] || { echo "README.md's examples have changed"; exit 1; }
+[ "$(grep -c '^\$ .*crossdate' shown)" = 9 ] || { echo "README.md's examples have changed"; exit 1; }
 cp -R "$examples" examples
 ln -s "$PROGRAM" crossdate
 grep '^\$ ' shown | while IFS= read -r line; do
@@ -28,9 +28,11 @@ run 1 - examples/master.txt < examples/splinter.txt
 expect_line out '^Short overlap'
 (cd examples/conflict && run 1 --site north.txt south.txt post.txt master.txt)
 
-# README.md's site, and what a sample scores on a master that it helped build.
+# All of the output for README.md's site, and what a sample scores on a master that it helped build.
 cp examples/site/*.txt .
 run_into site.txt 0 --site north.txt south.txt sill.txt master.txt --top 1
+outputs=$project/src/command/sites
+cat "$outputs/three_reports.out" "$outputs/new_master.out" | diff - site.txt
 run 0 south.txt site.txt
 expect_line out '^   1   1668  1749    578 '
 
